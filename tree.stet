@@ -1,0 +1,155 @@
+// A sorted list of entries, each of which spans some rows and has a summary. It's an AVL tree whose
+// nodes keep the totals of both, so an edit or a lookup by place or by row takes logarithmic time.
+import ./order { Place }
+
+// Makes one summary from those of two neighboring runs of entries.
+pub trait Combiner {
+  type Summary: Copy + Owned
+  combine(self, first: Self.Summary, second: Self.Summary) -> Self.Summary uses nothing
+}
+
+pub data Entry<T: Ordered + Owned, K: Ordered + Owned, S: Copy + Owned> {
+  place: Place<T, K>,
+  rows: Size,
+  summary: S,
+}
+
+pub type Tree<T: Ordered + Owned, K: Ordered + Owned, C: Combiner> { root: Box<Node<T, K, C>>? }
+
+type Node<T: Ordered + Owned, K: Ordered + Owned, C: Combiner> {
+  left: Tree<T, K, C>,
+  entry: Entry<T, K, C.Summary>,
+  right: Tree<T, K, C>,
+  // These cover the node's entry and all that's below it.
+  height: Size,
+  rows: Size,
+  summary: C.Summary,
+}
+
+pub fn Tree.new() -> Tree<T, K, C> { Tree { root: none } }
+
+pub fn Tree.rows(self) -> Size { @root?.rows else 0 }
+
+fn Tree.height(self) -> Size { @root?.height else 0 }
+
+// Returns all the entries' summaries combined in order, or none if the tree is empty.
+pub fn Tree.summary(self) -> read C.Summary? { (try @root).summary }
+
+// Adds an entry at a place that has none.
+pub fn Tree.insert(edit self, take entry: Entry<T, K, C.Summary>, combiner: C) {
+  edit node = @root else {
+    self = Tree.joined(Tree.new(), entry, Tree.new(), combiner)
+    return
+  }
+
+  if entry.place.is_before(node.entry.place) {
+    node.left.insert(entry, combiner)
+  } else {
+    node.right.insert(entry, combiner)
+  }
+
+  @repair(combiner)
+}
+
+// Removes the entry at a place that has one.
+pub fn Tree.remove(edit self, place: Place<T, K>, combiner: C) {
+  edit node = @root else panic("only an entry that's in the tree is removed")
+  if place.is_before(node.entry.place) {
+    node.left.remove(place, combiner)
+  } else if place != node.entry.place {
+    node.right.remove(place, combiner)
+  } else if node.right.root is not none {
+    node.entry = node.right.remove_first(combiner)
+  } else {
+    self = replace(edit node.left, Tree.new())
+    return
+  }
+
+  @repair(combiner)
+}
+
+fn Tree.remove_first(edit self, combiner: C) -> Entry<T, K, C.Summary> {
+  edit node = @root else panic("the tree isn't empty")
+  if node.left.root is none {
+    Node { entry, right, .. } = take @take_root()
+    self = right
+    return entry
+  }
+
+  first = node.left.remove_first(combiner)
+  @repair(combiner)
+  first
+}
+
+fn Tree.take_root(edit self) -> Node<T, K, C> {
+  root = @root.take() else panic("the tree isn't empty")
+  take root.value
+}
+
+// Restores the root's balance and totals, after one of its sides has gained or lost an entry.
+fn Tree.repair(edit self, combiner: C) {
+  edit node = @root else panic("the tree isn't empty")
+  if node.left.height() > node.right.height() + 1 {
+    self = @take_root().rotated_right(combiner)
+  } else if node.right.height() > node.left.height() + 1 {
+    self = @take_root().rotated_left(combiner)
+  } else {
+    node.height = max(node.left.height(), node.right.height()) + 1
+    node.rows = node.left.rows() + node.entry.rows + node.right.rows()
+    node.summary = summary_of(node.left, node.entry.summary, node.right, combiner)
+  }
+}
+
+fn Node.rotated_right(take self, combiner: C) -> Tree<T, K, C> {
+  var node = self
+  var low = node.left.take_root()
+  if low.left.height() >= low.right.height() {
+    right = Tree.joined(low.right, node.entry, node.right, combiner)
+    return Tree.joined(low.left, low.entry, right, combiner)
+  }
+
+  middle = low.right.take_root()
+  left = Tree.joined(low.left, low.entry, middle.left, combiner)
+  right = Tree.joined(middle.right, node.entry, node.right, combiner)
+  Tree.joined(left, middle.entry, right, combiner)
+}
+
+fn Node.rotated_left(take self, combiner: C) -> Tree<T, K, C> {
+  var node = self
+  var high = node.right.take_root()
+  if high.right.height() >= high.left.height() {
+    left = Tree.joined(node.left, node.entry, high.left, combiner)
+    return Tree.joined(left, high.entry, high.right, combiner)
+  }
+
+  middle = high.left.take_root()
+  left = Tree.joined(node.left, node.entry, middle.left, combiner)
+  right = Tree.joined(middle.right, high.entry, high.right, combiner)
+  Tree.joined(left, middle.entry, right, combiner)
+}
+
+fn Tree.joined(
+  take left: Tree<T, K, C>,
+  take entry: Entry<T, K, C.Summary>,
+  take right: Tree<T, K, C>,
+  combiner: C,
+) -> Tree<T, K, C> {
+  height = max(left.height(), right.height()) + 1
+  rows = left.rows() + entry.rows + right.rows()
+  summary = summary_of(left, entry.summary, right, combiner)
+  Tree { root: Box.of(Node { left, entry, right, height, rows, summary }) }
+}
+
+fn summary_of<T: Ordered + Owned, K: Ordered + Owned, C: Combiner>(
+  left: Tree<T, K, C>,
+  middle: C.Summary,
+  right: Tree<T, K, C>,
+  combiner: C,
+) -> C.Summary {
+  match (left.summary(), right.summary()) {
+    (none, none) => middle
+    (some(first), none) => combiner.combine(first, middle)
+    (none, some(last)) => combiner.combine(middle, last)
+    (some(first), some(last)) => combiner.combine(combiner.combine(first, middle), last)
+  }
+}
