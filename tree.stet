@@ -8,15 +8,17 @@ pub trait Combiner {
   combine(self, first: Self.Summary, second: Self.Summary) -> Self.Summary uses nothing
 }
 
-pub data Entry<T: Ordered + Owned, K: Ordered + Owned, S: Copy + Owned> {
+pub data Entry<T: Ordered + Owned, K: Ordered + Copy + Owned, S: Copy + Owned> {
   place: Place<T, K>,
   rows: Size,
   summary: S,
 }
 
-pub type Tree<T: Ordered + Owned, K: Ordered + Owned, C: Combiner> { root: Box<Node<T, K, C>>? }
+pub type Tree<T: Ordered + Owned, K: Ordered + Copy + Owned, C: Combiner> {
+  root: Box<Node<T, K, C>>?,
+}
 
-type Node<T: Ordered + Owned, K: Ordered + Owned, C: Combiner> {
+type Node<T: Ordered + Owned, K: Ordered + Copy + Owned, C: Combiner> {
   left: Tree<T, K, C>,
   entry: Entry<T, K, C.Summary>,
   right: Tree<T, K, C>,
@@ -34,6 +36,40 @@ fn Tree.height(self) -> Size { @root?.height else 0 }
 
 // Returns all the entries' summaries combined in order, or none if the tree is empty.
 pub fn Tree.summary(self) -> read C.Summary? { (try @root).summary }
+
+// Counts the rows of the entries that come before a place.
+pub fn Tree.rows_before(self, place: Place<T, K>) -> Size {
+  node = @root else return 0
+  if node.entry.place.is_before(place) {
+    node.left.rows() + node.entry.rows + node.right.rows_before(place)
+  } else {
+    node.left.rows_before(place)
+  }
+}
+
+// Returns the key of the entry that spans a row, and which of that entry's own rows it is.
+pub fn Tree.key_at(self, row: Size) -> (read K, Size) {
+  node = @root else panic("the row is in the tree")
+  start = node.left.rows()
+  end = start + node.entry.rows
+  if row < start { return node.left.key_at(row) }
+  if row >= end { return node.right.key_at(row - end) }
+  (node.entry.place.key, row - start)
+}
+
+// Returns every key, in order.
+pub fn Tree.keys(self) -> List<K> {
+  var keys = List<K>()
+  @push_keys(edit keys)
+  keys
+}
+
+fn Tree.push_keys(self, edit keys: List<K>) {
+  node = @root else return
+  node.left.push_keys(edit keys)
+  keys.push(node.entry.place.key)
+  node.right.push_keys(edit keys)
+}
 
 // Adds an entry at a place that has none.
 pub fn Tree.insert(edit self, take entry: Entry<T, K, C.Summary>, combiner: C) {
@@ -140,7 +176,7 @@ fn Tree.joined(
   Tree { root: Box.of(Node { left, entry, right, height, rows, summary }) }
 }
 
-fn summary_of<T: Ordered + Owned, K: Ordered + Owned, C: Combiner>(
+fn summary_of<T: Ordered + Owned, K: Ordered + Copy + Owned, C: Combiner>(
   left: Tree<T, K, C>,
   middle: C.Summary,
   right: Tree<T, K, C>,

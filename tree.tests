@@ -12,11 +12,6 @@ fn entry_for(n: Int) -> Entry<Int, Int, Text> {
   Entry { place: Place.new(:last, n), rows: 1 + n % 3, summary: "{n} " }
 }
 
-fn keys_of(tree: Numbers) -> List<Int> {
-  node = tree.root else return []
-  keys_of(node.left) + [node.entry.place.key] + keys_of(node.right)
-}
-
 // Measures the height, and checks each node's balance on the way.
 fn checked_height(tree: Numbers) -> Int {
   node = tree.root else return 0
@@ -24,6 +19,18 @@ fn checked_height(tree: Numbers) -> Int {
   right = checked_height(node.right)
   expect (left - right).abs() <= 1 and node.height == max(left, right) + 1
   node.height
+}
+
+fn check_rows(tree: Numbers, model: [Int]) {
+  var row = 0
+  for n in model {
+    expect tree.rows_before(entry_for(n).place) == row
+    for own_row in 0..entry_for(n).rows {
+      (key, offset) = tree.key_at(row)
+      expect key == n and offset == own_row
+      row += 1
+    }
+  }
 }
 
 // Adds each number that isn't in the tree, and removes each that is.
@@ -40,9 +47,10 @@ fn check_toggling(numbers: [Int]) {
     }
 
     _ = checked_height(tree)
-    expect keys_of(tree) == model
+    expect tree.keys() == model
     expect tree.rows() == model.sum(key => entry_for(key).rows)
     expect (tree.summary() else "") == model.map(key => entry_for(key).summary).join("")
+    check_rows(tree, model)
   }
 }
 
