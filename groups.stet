@@ -2,3 +2,148 @@
 // their newest message, with row numbers across the expanded view.
 
 pub module
+
+import ./order { Place }
+import ./tree { Combiner, Entry, Tree }
+
+// What a group or an item is sorted by: `:ascending(value)`, `:descending(value)` or `:last`.
+pub type Rank<T> = order.Rank<T>
+
+// How to summarize a group, and how to sort groups and their members.
+pub trait Ranking: Copy + Owned {
+  type Item: Copy + Owned
+  type Summary: Copy + Owned
+  type GroupRank: Ordered + Copy + Owned
+  type ItemRank: Ordered + Copy + Owned
+
+  // The summary of a group that has just this item.
+  summarize(self, item: Self.Item) -> Self.Summary uses nothing
+
+  // Joins the summaries of two runs of members, where `first` is the run that's shown higher. It
+  // must be associative, as `max` and `+` on integers are, since the runs may be split anywhere.
+  combine(self, first: Self.Summary, second: Self.Summary) -> Self.Summary uses nothing
+
+  // Where a group goes. Ties are broken by the groups' keys, ascending.
+  rank_group(self, summary: Self.Summary) -> Rank<Self.GroupRank> uses nothing
+
+  // Where an item goes within its group. Ties are broken by the items' keys, ascending.
+  rank_item(self, item: Self.Item) -> Rank<Self.ItemRank> uses nothing
+}
+
+// Items with keys of type K, in groups with keys of type G.
+pub type Groups<K: Key + Ordered + Copy + Owned, G: Key + Ordered + Copy + Owned, R: Ranking> {
+  rules: Rules<R>,
+  items: Map<K, Member<G, R.Item>>,
+  groups: Map<G, Group<K, R>>,
+  // Has an entry for each group, which spans all of the group's rows.
+  outline: Tree<R.GroupRank, G, NoSummary>,
+}
+
+type Member<G: Owned, Item: Owned> { group: G, item: Item }
+
+type Group<K: Key + Ordered + Copy + Owned, R: Ranking> { members: Tree<R.ItemRank, K, Rules<R>> }
+
+type Rules<R: Ranking> { ranking: R }
+
+Rules<R> is Combiner {
+  fn combine(self, first: R.Summary, second: R.Summary) -> R.Summary {
+    @ranking.combine(first, second)
+  }
+}
+
+type NoSummary {}
+
+NoSummary is Combiner {
+  fn combine(self, _first: (), _second: ()) -> () { () }
+}
+
+pub fn Groups.new(take ranking: R) -> Groups<K, G, R> {
+  Groups { rules: Rules { ranking }, items: Map(), groups: Map(), outline: Tree.new() }
+}
+
+pub fn Groups.item_count(self) -> Size { @items.size }
+
+pub fn Groups.group_count(self) -> Size { @groups.size }
+
+pub fn Groups.get(self, key: K) -> read R.Item? { (try @items.get(key)).item }
+
+pub fn Groups.group_of(self, key: K) -> read G? { (try @items.get(key)).group }
+
+// Returns none if the group has no members.
+pub fn Groups.summary(self, group: G) -> read R.Summary? {
+  (try @groups.get(group)).members.summary()
+}
+
+// Returns the key of every group, in order.
+pub fn Groups.group_keys(self) -> List<G> { @outline.keys() }
+
+// Returns the keys of a group's members, in order.
+pub fn Groups.member_keys(self, group: G) -> List<K> {
+  found = @groups.get(group) else return []
+  found.members.keys()
+}
+
+// Adds an item to a group, in place of any item in any group that has the same key.
+pub fn Groups.put(edit self, key: K, group: G, take item: R.Item) {
+  // An item that stays in its group is replaced there, so that the group is never empty meanwhile.
+  if @group_of(key) is some(current) and current != group { _ = @remove(key) }
+
+  edit target = @groups.get_or_insert(group, Group { members: Tree.new() })
+  before = target.outline_entry(group, @rules.ranking)
+  if @items.get(key) is some(replaced) {
+    target.members.remove(member_place(key, replaced.item, @rules.ranking), @rules)
+  }
+
+  target.members.insert(member_entry(key, item, @rules.ranking), @rules)
+  reposition(edit @outline, before, target.outline_entry(group, @rules.ranking))
+  @items[key] = Member { group, item }
+}
+
+// Removes an item and returns it, or returns none if there's no such item.
+pub fn Groups.remove(edit self, key: K) -> R.Item? {
+  Member { group, item } = take try @items.swap_remove(key)
+  edit source = @groups.get(group) else panic("an item's group exists")
+  before = source.outline_entry(group, @rules.ranking)
+  source.members.remove(member_place(key, item, @rules.ranking), @rules)
+  after = source.outline_entry(group, @rules.ranking)
+  if after is none { _ = @groups.swap_remove(group) }
+  reposition(edit @outline, before, after)
+  item
+}
+
+// Places are worked out again and not stored, which is sound since a Ranking has no effects.
+fn member_place<K: Ordered + Copy + Owned, R: Ranking>(
+  key: K,
+  item: R.Item,
+  ranking: R,
+) -> Place<R.ItemRank, K> {
+  Place.new(ranking.rank_item(item), key)
+}
+
+fn member_entry<K: Ordered + Copy + Owned, R: Ranking>(
+  key: K,
+  item: R.Item,
+  ranking: R,
+) -> Entry<R.ItemRank, K, R.Summary> {
+  Entry { place: member_place(key, item, ranking), rows: 1, summary: ranking.summarize(item) }
+}
+
+// Returns the entry that the outline should have for this group, which is none if it's empty.
+fn Group.outline_entry<K: Key + Ordered + Copy + Owned, R: Ranking, G: Ordered + Copy + Owned>(
+  self,
+  key: G,
+  ranking: R,
+) -> Entry<R.GroupRank, G, ()>? {
+  place = Place.new(ranking.rank_group(try @members.summary()), key)
+  Entry { place, rows: 1 + @members.rows(), summary: () }
+}
+
+fn reposition<T: Ordered + Owned, G: Ordered + Copy + Owned>(
+  edit outline: Tree<T, G, NoSummary>,
+  before: Entry<T, G, ()>?,
+  take after: Entry<T, G, ()>?,
+) {
+  if before == after { return }
+  if before is some(entry) { outline.remove(entry.place, NoSummary {}) }
+  if take after is some(entry) { outline.insert(entry, NoSummary {}) }
+}

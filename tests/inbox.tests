@@ -1,0 +1,70 @@
+// Examples of each rule, on an inbox.
+import groups { Groups, Rank, Ranking }
+
+data Message { sent: Int, is_unread: Bool = false }
+data Thread { newest: Int, unread: Int }
+
+type NewestFirst {}
+
+NewestFirst is Ranking {
+  fn summarize(self, message: Message) -> Thread {
+    Thread { newest: message.sent, unread: Int(message.is_unread) }
+  }
+
+  fn combine(self, first: Thread, second: Thread) -> Thread {
+    Thread { newest: max(first.newest, second.newest), unread: first.unread + second.unread }
+  }
+
+  fn rank_group(self, thread: Thread) -> Rank<Int> { :descending(thread.newest) }
+  fn rank_item(self, message: Message) -> Rank<Int> { :ascending(message.sent) }
+}
+
+type Inbox = Groups<Int, Text, NewestFirst>
+
+fn sample() -> Inbox {
+  var inbox = Inbox.new(NewestFirst {})
+  inbox.put(1, "lunch", Message { sent: 10, is_unread: true })
+  inbox.put(2, "rent", Message { sent: 20 })
+  inbox.put(3, "lunch", Message { sent: 30, is_unread: true })
+  inbox
+}
+
+test "a new message lifts its thread to the top" {
+  var inbox = sample()
+  expect inbox.group_keys() == ["lunch", "rent"]
+  expect inbox.summary("lunch") == Thread { newest: 30, unread: 2 }
+  inbox.put(4, "rent", Message { sent: 40 })
+  expect inbox.group_keys() == ["rent", "lunch"] and inbox.member_keys("rent") == [2, 4]
+}
+
+test "removing the newest message drops its thread" {
+  var inbox = sample()
+  expect inbox.remove(3) == Message { sent: 30, is_unread: true }
+  expect inbox.group_keys() == ["rent", "lunch"]
+  expect inbox.summary("lunch") == Thread { newest: 10, unread: 1 }
+}
+
+test "a thread disappears with its last message" {
+  var inbox = sample()
+  _ = inbox.remove(2)
+  expect inbox.group_keys() == ["lunch"] and inbox.group_count() == 1
+  expect inbox.summary("rent") is none and inbox.member_keys("rent").is_empty()
+  expect inbox.remove(2) is none
+}
+
+test "a key is only ever in one thread" {
+  var inbox = sample()
+  inbox.put(2, "lunch", Message { sent: 5 })
+  expect inbox.group_keys() == ["lunch"] and inbox.member_keys("lunch") == [2, 1, 3]
+  expect inbox.item_count() == 3
+}
+
+test "ties are broken by key, and not by which came first" {
+  sent = each(Int.min_value(), 0, Int.max_value())
+  var inbox = Inbox.new(NewestFirst {})
+  for (key, thread) in [(3, "b"), (4, "c"), (1, "b"), (5, ""), (2, "b")] {
+    inbox.put(key, thread, Message { sent })
+  }
+
+  expect inbox.group_keys() == ["", "b", "c"] and inbox.member_keys("b") == [1, 2, 3]
+}
