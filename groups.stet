@@ -99,6 +99,23 @@ pub fn Groups.put(edit self, key: K, group: G, take item: R.Item) {
   @items[key] = Member { group, item }
 }
 
+// Edits an item, or returns false if there's no such item. `change` is given a copy, so if it fails
+// then nothing has changed.
+pub fn Groups.update<K, G, R, E>(edit self, key: K, change: fn(edit R.Item) fails E) -> Bool
+    fails E {
+  var item: R.Item = @get(key) else return false
+  change(edit item)
+  @put(key, @items[key].group, item)
+  true
+}
+
+// Moves an item to a group, or returns false if there's no such item.
+pub fn Groups.move(edit self, key: K, group: G) -> Bool {
+  item = @get(key) else return false
+  @put(key, group, item)
+  true
+}
+
 // Removes an item and returns it, or returns none if there's no such item.
 pub fn Groups.remove(edit self, key: K) -> R.Item? {
   Member { group, item } = take try @items.swap_remove(key)

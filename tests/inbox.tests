@@ -68,3 +68,30 @@ test "ties are broken by key, and not by which came first" {
 
   expect inbox.group_keys() == ["", "b", "c"] and inbox.member_keys("b") == [1, 2, 3]
 }
+
+test "editing a message refreshes its thread's summary and place" {
+  var inbox = sample()
+  expect inbox.update(1, message => message.is_unread = false)
+  expect inbox.summary("lunch") == Thread { newest: 30, unread: 1 }
+  expect inbox.update(3, message => message.sent = 5)
+  expect inbox.group_keys() == ["rent", "lunch"] and inbox.member_keys("lunch") == [3, 1]
+}
+
+data Refused {}
+
+test "an edit that fails halfway changes nothing" {
+  var inbox = sample()
+  expect inbox.update(3, message => {
+    message.sent = 0
+    fail Refused {}
+  }) fails Refused {}
+
+  expect inbox.get(3)?.sent == 30 and inbox.group_keys() == ["lunch", "rent"]
+}
+
+test "moving a message repositions both threads" {
+  var inbox = sample()
+  expect inbox.move(3, "trip")
+  expect inbox.group_keys() == ["trip", "rent", "lunch"]
+  expect not inbox.move(9, "nowhere") and inbox.group_count() == 3
+}

@@ -8,7 +8,11 @@ type ItemKey = Int where 0 <= it < 8
 type GroupKey = Int where 0 <= it < 4
 type Score = Int where 0 <= it < 4
 
-type Step = put(ItemKey, GroupKey, Score) | remove(ItemKey)
+type Step =
+  | put(ItemKey, GroupKey, Score)
+  | remove(ItemKey)
+  | update(ItemKey, Score)
+  | move(ItemKey, GroupKey)
 
 // A summary lists the members' scores, so it shows any that's stale, missing or out of order.
 type SortBy = highest | lowest | total
@@ -73,6 +77,20 @@ fn Pair.remove(edit self, key: Int) {
   @model.set(key, none)
 }
 
+fn Pair.update(edit self, key: Int, change: Int) {
+  found = @model.find(key)
+  expect @real.update(key, score => score ^= change) == (found is not none)
+  if found is some(record) {
+    @model.set(key, Record { ..record, score: record.score ^ change })
+  }
+}
+
+fn Pair.move(edit self, key: Int, group: Int) {
+  found = @model.find(key)
+  expect @real.move(key, group) == (found is not none)
+  if found is some(record) { @model.set(key, Record { ..record, group }) }
+}
+
 fn Pair.check(self) {
   expect @real.item_count() == @model.records.size
   for record in @model.records {
@@ -95,6 +113,8 @@ test "it matches regrouping and sorting from scratch" (sort_by: SortBy, steps: L
     match step {
       :put(key, group, score) => pair.put(key, group, score)
       :remove(key) => pair.remove(key)
+      :update(key, change) => pair.update(key, change)
+      :move(key, group) => pair.move(key, group)
     }
 
     pair.check()
@@ -111,6 +131,8 @@ test "it still matches after a long run, with a few large groups or many small o
     score = rng.below(50)
     match rng.below(8) {
       0 | 1 => pair.remove(key)
+      2 => pair.update(key, score)
+      3 => pair.move(key, group)
       else => pair.put(key, group, score)
     }
 
