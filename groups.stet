@@ -30,6 +30,9 @@ pub trait Ranking: Copy + Owned {
   rank_item(self, item: Self.Item) -> Rank<Self.ItemRank> uses nothing
 }
 
+// What a row shows: a group's header, or one of the members that are listed below it.
+pub type RowKey<K, G> = group(G) | item(K)
+
 // Items with keys of type K, in groups with keys of type G.
 pub type Groups<K: Key + Ordered + Copy + Owned, G: Key + Ordered + Copy + Owned, R: Ranking> {
   rules: Rules<R>,
@@ -81,6 +84,49 @@ pub fn Groups.group_keys(self) -> List<G> { @outline.keys() }
 pub fn Groups.member_keys(self, group: G) -> List<K> {
   found = @groups.get(group) else return []
   found.members.keys()
+}
+
+pub fn Groups.row_count(self) -> Size { @outline.rows() }
+
+// Returns what's at a row, counting from 0, or none if there's no such row.
+pub fn Groups.key_at(self, row: Int) -> RowKey<K, G>? {
+  if not 0 <= row < @row_count() { return none }
+  (group, offset) = @outline.key_at(row)
+  if offset == 0 { return :group(group) }
+  (key, _) = @groups[group].members.key_at(offset - 1)
+  :item(key)
+}
+
+// Returns what's at each row from `start` up to but not including `end`, as a scrolling list needs.
+// Rows that don't exist are left out.
+pub fn Groups.keys_between(self, start: Int, end: Int) -> List<RowKey<K, G>> {
+  var keys = List<RowKey<K, G>>()
+  for row in max(start, 0)..min(end, @row_count()) {
+    keys.push(@key_at(row) else panic("every row has a key"))
+  }
+
+  keys
+}
+
+// Returns the row of a header or an item, or none if it isn't shown.
+pub fn Groups.row_of(self, key: RowKey<K, G>) -> Size? {
+  match key {
+    :group(group) => @header_row(group)
+    :item(item) => @item_row(item)
+  }
+}
+
+fn Groups.header_row(self, group: G) -> Size? {
+  found = try @groups.get(group)
+  entry = found.outline_entry(group, @rules.ranking) else panic("no group is empty")
+  @outline.rows_before(entry.place)
+}
+
+fn Groups.item_row(self, key: K) -> Size? {
+  member = try @items.get(key)
+  group = @groups[member.group]
+  header = @header_row(member.group) else panic("an item's group exists")
+  header + 1 + group.members.rows_before(member_place(key, member.item, @rules.ranking))
 }
 
 // Adds an item to a group, in place of any item in any group that has the same key.

@@ -95,3 +95,18 @@ test "moving a message repositions both threads" {
   expect inbox.group_keys() == ["trip", "rent", "lunch"]
   expect not inbox.move(9, "nowhere") and inbox.group_count() == 3
 }
+
+test "each thread has a row for its header, and then one for each message" {
+  inbox = sample()
+  expect inbox.keys_between(0, 5) == [:group("lunch"), :item(1), :item(3), :group("rent"), :item(2)]
+  expect inbox.row_of(:group("rent")) == 3 and inbox.row_of(:item(2)) == 4
+  expect inbox.row_of(:group("trip")) is none and inbox.row_of(:item(9)) is none
+}
+
+test "there's nothing at a row that's out of range" {
+  inbox = sample()
+  expect inbox.key_at(each(Int.min_value(), -1, 5, Int.max_value())) is none
+  expect inbox.keys_between(Int.min_value(), 1) == [:group("lunch")]
+  expect inbox.keys_between(4, Int.max_value()) == [:item(2)]
+  expect inbox.keys_between(3, 1).is_empty()
+}

@@ -1,6 +1,6 @@
 // Compares the collection with a plain list of items, which is regrouped and sorted from scratch
 // after every step.
-import groups { Groups, Rank, Ranking }
+import groups { Groups, Rank, Ranking, RowKey }
 import random
 
 // With so few values, generated steps often name the same item, and ranks often tie.
@@ -60,6 +60,16 @@ fn Model.group_keys(self) -> List<Int> {
   })
 }
 
+fn Model.rows(self) -> List<RowKey<Int, Int>> {
+  var rows = List<RowKey<Int, Int>>()
+  for group in @group_keys() {
+    rows.push(:group(group))
+    for record in @members(group) { rows.push(:item(record.key)) }
+  }
+
+  rows
+}
+
 data Pair { real: Scores, model: Model }
 
 fn Pair.new(sort_by: SortBy) -> Pair {
@@ -104,6 +114,10 @@ fn Pair.check(self) {
     expect @real.member_keys(group) == members.map(record => record.key)
     expect @real.summary(group) == members.map(record => record.score)
   }
+
+  rows = @model.rows()
+  expect @real.row_count() == rows.size and @real.keys_between(-1, rows.size + 1) == rows
+  for row, key in rows { expect @real.key_at(row) == key and @real.row_of(key) == row }
 }
 
 test "it matches regrouping and sorting from scratch" (sort_by: SortBy, steps: List<Step>) {
