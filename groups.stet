@@ -36,6 +36,7 @@ pub type RowKey<K, G> = group(G) | item(K)
 // Items with keys of type K, in groups with keys of type G.
 pub type Groups<K: Key + Ordered + Copy + Owned, G: Key + Ordered + Copy + Owned, R: Ranking> {
   rules: Rules<R>,
+  starts_expanded: Bool,
   items: Map<K, Member<G, R.Item>>,
   groups: Map<G, Group<K, R>>,
   // Has an entry for each group, which spans all of the group's rows.
@@ -44,7 +45,10 @@ pub type Groups<K: Key + Ordered + Copy + Owned, G: Key + Ordered + Copy + Owned
 
 type Member<G: Owned, Item: Owned> { group: G, item: Item }
 
-type Group<K: Key + Ordered + Copy + Owned, R: Ranking> { members: Tree<R.ItemRank, K, Rules<R>> }
+type Group<K: Key + Ordered + Copy + Owned, R: Ranking> {
+  members: Tree<R.ItemRank, K, Rules<R>>,
+  is_expanded: Bool,
+}
 
 type Rules<R: Ranking> { ranking: R }
 
@@ -60,8 +64,15 @@ NoSummary is Combiner {
   fn combine(self, _first: (), _second: ()) -> () { () }
 }
 
-pub fn Groups.new(take ranking: R) -> Groups<K, G, R> {
-  Groups { rules: Rules { ranking }, items: Map(), groups: Map(), outline: Tree.new() }
+// `starts_expanded` says whether a group shows its members when it first appears.
+pub fn Groups.new(take ranking: R, starts_expanded: Bool = true) -> Groups<K, G, R> {
+  Groups {
+    rules: Rules { ranking },
+    starts_expanded,
+    items: Map(),
+    groups: Map(),
+    outline: Tree.new(),
+  }
 }
 
 pub fn Groups.item_count(self) -> Size { @items.size }
@@ -80,11 +91,14 @@ pub fn Groups.summary(self, group: G) -> read R.Summary? {
 // Returns the key of every group, in order.
 pub fn Groups.group_keys(self) -> List<G> { @outline.keys() }
 
-// Returns the keys of a group's members, in order.
+// Returns the keys of a group's members, in order, even if it's collapsed.
 pub fn Groups.member_keys(self, group: G) -> List<K> {
   found = @groups.get(group) else return []
   found.members.keys()
 }
+
+// Returns none if the group has no members.
+pub fn Groups.is_expanded(self, group: G) -> Bool? { @groups.get(group)?.is_expanded }
 
 pub fn Groups.row_count(self) -> Size { @outline.rows() }
 
@@ -116,6 +130,15 @@ pub fn Groups.row_of(self, key: RowKey<K, G>) -> Size? {
   }
 }
 
+// Like `row_of`, but gives an item in a collapsed group the row of that group's header, which is
+// where a selection should go.
+pub fn Groups.nearest_row(self, key: RowKey<K, G>) -> Size? {
+  match key {
+    :group(group) => @header_row(group)
+    :item(item) => @item_row(item) else @header_row(try @group_of(item))
+  }
+}
+
 fn Groups.header_row(self, group: G) -> Size? {
   found = try @groups.get(group)
   entry = found.outline_entry(group, @rules.ranking) else panic("no group is empty")
@@ -125,6 +148,7 @@ fn Groups.header_row(self, group: G) -> Size? {
 fn Groups.item_row(self, key: K) -> Size? {
   member = try @items.get(key)
   group = @groups[member.group]
+  if not group.is_expanded { return none }
   header = @header_row(member.group) else panic("an item's group exists")
   header + 1 + group.members.rows_before(member_place(key, member.item, @rules.ranking))
 }
@@ -134,7 +158,8 @@ pub fn Groups.put(edit self, key: K, group: G, take item: R.Item) {
   // An item that stays in its group is replaced there, so that the group is never empty meanwhile.
   if @group_of(key) is some(current) and current != group { _ = @remove(key) }
 
-  edit target = @groups.get_or_insert(group, Group { members: Tree.new() })
+  edit target =
+    @groups.get_or_insert(group, Group { members: Tree.new(), is_expanded: @starts_expanded })
   before = target.outline_entry(group, @rules.ranking)
   if @items.get(key) is some(replaced) {
     target.members.remove(member_place(key, replaced.item, @rules.ranking), @rules)
@@ -174,6 +199,15 @@ pub fn Groups.remove(edit self, key: K) -> R.Item? {
   item
 }
 
+// Shows or hides a group's members, or returns false if there's no such group.
+pub fn Groups.set_expanded(edit self, group: G, is_expanded: Bool) -> Bool {
+  edit target = @groups.get(group) else return false
+  before = target.outline_entry(group, @rules.ranking)
+  target.is_expanded = is_expanded
+  reposition(edit @outline, before, target.outline_entry(group, @rules.ranking))
+  true
+}
+
 // Places are worked out again and not stored, which is sound since a Ranking has no effects.
 fn member_place<K: Ordered + Copy + Owned, R: Ranking>(
   key: K,
@@ -198,7 +232,7 @@ fn Group.outline_entry<K: Key + Ordered + Copy + Owned, R: Ranking, G: Ordered +
   ranking: R,
 ) -> Entry<R.GroupRank, G, ()>? {
   place = Place.new(ranking.rank_group(try @members.summary()), key)
-  Entry { place, rows: 1 + @members.rows(), summary: () }
+  Entry { place, rows: if @is_expanded { 1 + @members.rows() } else { 1 }, summary: () }
 }
 
 fn reposition<T: Ordered + Owned, G: Ordered + Copy + Owned>(

@@ -110,3 +110,29 @@ test "there's nothing at a row that's out of range" {
   expect inbox.keys_between(4, Int.max_value()) == [:item(2)]
   expect inbox.keys_between(3, 1).is_empty()
 }
+
+test "collapsing a thread hides its messages behind its header" {
+  var inbox = sample()
+  expect inbox.set_expanded("lunch", false)
+  expect inbox.keys_between(0, 9) == [:group("lunch"), :group("rent"), :item(2)]
+  expect inbox.row_of(:item(3)) is none and inbox.nearest_row(:item(3)) == 0
+  expect inbox.nearest_row(:item(2)) == 2 and inbox.nearest_row(:item(9)) is none
+}
+
+test "a thread stays collapsed when its only message is edited, replaced or moved onto it" {
+  var inbox = sample()
+  expect inbox.set_expanded("rent", false)
+  expect inbox.update(2, message => message.sent = 50)
+  inbox.put(2, "rent", Message { sent: 60 })
+  expect inbox.move(2, "rent")
+  expect inbox.is_expanded("rent") == false
+}
+
+test "a thread that disappears forgets that it was collapsed" {
+  var inbox = sample()
+  expect inbox.set_expanded("rent", false)
+  _ = inbox.remove(2)
+  expect inbox.is_expanded("rent") is none and not inbox.set_expanded("rent", false)
+  inbox.put(2, "rent", Message { sent: 20 })
+  expect inbox.is_expanded("rent") == true
+}

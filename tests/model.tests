@@ -13,6 +13,7 @@ type Step =
   | remove(ItemKey)
   | update(ItemKey, Score)
   | move(ItemKey, GroupKey)
+  | set_expanded(GroupKey, Bool)
 
 // A summary lists the members' scores, so it shows any that's stale, missing or out of order.
 type SortBy = highest | lowest | total
@@ -34,13 +35,23 @@ SortBy is Ranking {
 type Scores = Groups<Int, Int, SortBy>
 
 data Record { key: Int, group: Int, score: Int }
-data Model { sort_by: SortBy, records: List<Record> = [] }
+
+data Model {
+  sort_by: SortBy,
+  starts_expanded: Bool,
+  records: List<Record> = [],
+  // What each group was last set to, since it appeared.
+  expanded: Map<Int, Bool> = Map(),
+}
+
+fn Model.is_expanded(self, group: Int) -> Bool { @expanded.get(group) else @starts_expanded }
 
 fn Model.find(self, key: Int) -> Record? { @records.first_where(record => record.key == key) }
 
 fn Model.set(edit self, key: Int, record: Record?) {
   @records.retain(other => other.key != key)
   if record is some(new) { @records.push(new) }
+  @expanded.retain((group, _) => @records.any(other => other.group == group))
 }
 
 fn Model.members(self, group: Int) -> List<Record> {
@@ -64,6 +75,7 @@ fn Model.rows(self) -> List<RowKey<Int, Int>> {
   var rows = List<RowKey<Int, Int>>()
   for group in @group_keys() {
     rows.push(:group(group))
+    if not @is_expanded(group) { continue }
     for record in @members(group) { rows.push(:item(record.key)) }
   }
 
@@ -72,8 +84,8 @@ fn Model.rows(self) -> List<RowKey<Int, Int>> {
 
 data Pair { real: Scores, model: Model }
 
-fn Pair.new(sort_by: SortBy) -> Pair {
-  Pair { real: Scores.new(sort_by), model: Model { sort_by } }
+fn Pair.new(sort_by: SortBy, starts_expanded: Bool) -> Pair {
+  Pair { real: Scores.new(sort_by, starts_expanded), model: Model { sort_by, starts_expanded } }
 }
 
 fn Pair.put(edit self, key: Int, group: Int, score: Int) {
@@ -101,6 +113,12 @@ fn Pair.move(edit self, key: Int, group: Int) {
   if found is some(record) { @model.set(key, Record { ..record, group }) }
 }
 
+fn Pair.set_expanded(edit self, group: Int, is_expanded: Bool) {
+  exists = @model.records.any(record => record.group == group)
+  expect @real.set_expanded(group, is_expanded) == exists
+  if exists { @model.expanded[group] = is_expanded }
+}
+
 fn Pair.check(self) {
   expect @real.item_count() == @model.records.size
   for record in @model.records {
@@ -111,17 +129,30 @@ fn Pair.check(self) {
   expect @real.group_keys() == group_keys and @real.group_count() == group_keys.size
   for group in group_keys {
     members = @model.members(group)
+    expect @real.is_expanded(group) == @model.is_expanded(group)
     expect @real.member_keys(group) == members.map(record => record.key)
     expect @real.summary(group) == members.map(record => record.score)
   }
 
   rows = @model.rows()
   expect @real.row_count() == rows.size and @real.keys_between(-1, rows.size + 1) == rows
-  for row, key in rows { expect @real.key_at(row) == key and @real.row_of(key) == row }
+  for row, key in rows {
+    expect @real.key_at(row) == key and @real.row_of(key) == row and @real.nearest_row(key) == row
+  }
+
+  for record in @model.records {
+    if @model.is_expanded(record.group) { continue }
+    expect @real.row_of(:item(record.key)) is none
+    expect @real.nearest_row(:item(record.key)) == rows.find(:group(record.group))
+  }
 }
 
-test "it matches regrouping and sorting from scratch" (sort_by: SortBy, steps: List<Step>) {
-  var pair = Pair.new(sort_by)
+test "it matches regrouping and sorting from scratch" (
+  sort_by: SortBy,
+  starts_expanded: Bool,
+  steps: List<Step>,
+) {
+  var pair = Pair.new(sort_by, starts_expanded)
   pair.check()
   for step in steps {
     match step {
@@ -129,6 +160,7 @@ test "it matches regrouping and sorting from scratch" (sort_by: SortBy, steps: L
       :remove(key) => pair.remove(key)
       :update(key, change) => pair.update(key, change)
       :move(key, group) => pair.move(key, group)
+      :set_expanded(group, is_expanded) => pair.set_expanded(group, is_expanded)
     }
 
     pair.check()
@@ -138,7 +170,7 @@ test "it matches regrouping and sorting from scratch" (sort_by: SortBy, steps: L
 // Generated lists are too short to build deep trees.
 test "it still matches after a long run, with a few large groups or many small ones" {
   group_count = each(3, 60)
-  var pair = Pair.new(each(SortBy.all)), rng = random.new(1)
+  var pair = Pair.new(each(SortBy.all), starts_expanded: true), rng = random.new(1)
   for turn in 1..=1500 {
     key = rng.below(200)
     group = rng.below(group_count)
@@ -147,6 +179,7 @@ test "it still matches after a long run, with a few large groups or many small o
       0 | 1 => pair.remove(key)
       2 => pair.update(key, score)
       3 => pair.move(key, group)
+      4 => pair.set_expanded(group, score % 2 == 0)
       else => pair.put(key, group, score)
     }
 
