@@ -2,6 +2,8 @@
 // nodes keep the totals of both, so an edit or a lookup by place or by row takes logarithmic time.
 import ./order { Place }
 
+part proofs/tree
+
 // Makes one summary from those of two neighboring runs of entries.
 pub trait Combiner {
   type Summary: Copy + Owned
@@ -73,6 +75,17 @@ fn Tree.push_keys(self, edit keys: List<K>) {
 
 // Adds an entry at a place that has none.
 pub fn Tree.insert(edit self, take entry: Entry<T, K, C.Summary>, combiner: C) {
+  spec before = (old self).entries()
+  spec at = (old self).position((old entry).place)
+
+  claim if (old self).is_sound(combiner) {
+    @is_sound(combiner) and 0 <= @height() - (old self).height() <= 1
+  }
+
+  claim if every other in before { other.place != (old entry).place } {
+    identical(@entries(), before[..at] + [old entry] + before[at..])
+  }
+
   edit node = @root else {
     self = Tree.joined(Tree.new(), entry, Tree.new(), combiner)
     return
@@ -89,6 +102,15 @@ pub fn Tree.insert(edit self, take entry: Entry<T, K, C.Summary>, combiner: C) {
 
 // Removes the entry at a place that has one.
 pub fn Tree.remove(edit self, place: Place<T, K>, combiner: C) {
+  spec before = (old self).entries()
+  spec at = (old self).position(place)
+
+  claim if (old self).is_sound(combiner) {
+    @is_sound(combiner) and 0 <= (old self).height() - @height() <= 1
+  }
+
+  claim at < before.size and before[at].place == place and identical(@entries(), before.without(at))
+
   edit node = @root else panic("only an entry that's in the tree is removed")
   if place.is_before(node.entry.place) {
     node.left.remove(place, combiner)
@@ -105,6 +127,11 @@ pub fn Tree.remove(edit self, place: Place<T, K>, combiner: C) {
 }
 
 fn Tree.remove_first(edit self, combiner: C) -> Entry<T, K, C.Summary> {
+  claim identical([result] + @entries(), (old self).entries())
+  claim if (old self).is_sound(combiner) {
+    @is_sound(combiner) and 0 <= (old self).height() - @height() <= 1
+  }
+
   edit node = @root else panic("the tree isn't empty")
   if node.left.root is none {
     Node { entry, right, .. } = take @take_root()
@@ -124,6 +151,8 @@ fn Tree.take_root(edit self) -> Node<T, K, C> {
 
 // Restores the root's balance and totals, after one of its sides has gained or lost an entry.
 fn Tree.repair(edit self, combiner: C) {
+  claim (old @root) is some(damaged) and @is_repair_of(damaged.value, combiner)
+
   edit node = @root else panic("the tree isn't empty")
   if node.left.height() > node.right.height() + 1 {
     self = @take_root().rotated_right(combiner)
@@ -137,6 +166,9 @@ fn Tree.repair(edit self, combiner: C) {
 }
 
 fn Node.rotated_right(take self, combiner: C) -> Tree<T, K, C> {
+  proved require @left.height() > @right.height() + 1
+  claim result.is_repair_of(old self, combiner)
+
   var node = self
   var low = node.left.take_root()
   if low.left.height() >= low.right.height() {
@@ -151,6 +183,9 @@ fn Node.rotated_right(take self, combiner: C) -> Tree<T, K, C> {
 }
 
 fn Node.rotated_left(take self, combiner: C) -> Tree<T, K, C> {
+  proved require @right.height() > @left.height() + 1
+  claim result.is_repair_of(old self, combiner)
+
   var node = self
   var high = node.right.take_root()
   if high.right.height() >= high.left.height() {
