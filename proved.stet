@@ -28,3 +28,6 @@ pub type Inbox = Groups<Int, Int, NewestFirst>
 pub fn put(edit inbox: Inbox, key: Int, group: Int, message: Message) {
   inbox.put(key, group, message)
 }
+
+pub fn key_at(inbox: Inbox, row: Int) -> RowKey<Int, Int>? { inbox.key_at(row) }
+pub fn row_of(inbox: Inbox, key: RowKey<Int, Int>) -> Size? { inbox.row_of(key) }

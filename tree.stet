@@ -41,16 +41,25 @@ pub fn Tree.summary(self) -> read C.Summary? { (try @root).summary }
 
 // Counts the rows of the entries that come before a place.
 pub fn Tree.rows_before(self, place: Place<T, K>) -> Size {
+  claim if @has_right_rows() { result == @start(@position(place)) }
+
   node = @root else return 0
-  if node.entry.place.is_before(place) {
-    node.left.rows() + node.entry.rows + node.right.rows_before(place)
-  } else {
-    node.left.rows_before(place)
-  }
+  if place.is_before(node.entry.place) { return node.left.rows_before(place) }
+  if place == node.entry.place { return node.left.rows() }
+  node.left.rows() + node.entry.rows + node.right.rows_before(place)
 }
 
 // Returns the key of the entry that spans a row, and which of that entry's own rows it is.
 pub fn Tree.key_at(self, row: Size) -> (read K, Size) {
+  spec at = @index_at(row)
+
+  claim if @has_right_rows() {
+    at < @entries().size
+      and result.0 == @entries()[at].place.key
+      and result.1 < @entries()[at].rows
+      and @start(at) + result.1 == row
+  }
+
   node = @root else panic("the row is in the tree")
   start = node.left.rows()
   end = start + node.entry.rows
@@ -61,12 +70,16 @@ pub fn Tree.key_at(self, row: Size) -> (read K, Size) {
 
 // Returns every key, in order.
 pub fn Tree.keys(self) -> List<K> {
+  claim result == @entries().map(entry => entry.place.key)
+
   var keys = List<K>()
   @push_keys(edit keys)
   keys
 }
 
 fn Tree.push_keys(self, edit keys: List<K>) {
+  claim keys == old keys + @entries().map(entry => entry.place.key)
+
   node = @root else return
   node.left.push_keys(edit keys)
   keys.push(node.entry.place.key)
@@ -84,6 +97,12 @@ pub fn Tree.insert(edit self, take entry: Entry<T, K, C.Summary>, combiner: C) {
 
   claim if every other in before { other.place != (old entry).place } {
     identical(@entries(), before[..at] + [old entry] + before[at..])
+  }
+
+  claim if (old self).is_valid(combiner) and (old self).get((old entry).place.key) is none {
+    @is_valid(combiner) and @is_update_of(old self, (old entry).place.key, old entry)
+  } by {
+    after_insert(old self, self, old entry)
   }
 
   edit node = @root else {
@@ -110,6 +129,12 @@ pub fn Tree.remove(edit self, place: Place<T, K>, combiner: C) {
   }
 
   claim at < before.size and before[at].place == place and identical(@entries(), before.without(at))
+
+  claim if (old self).is_valid(combiner) {
+    @is_valid(combiner) and @is_update_of(old self, place.key, none)
+  } by {
+    after_remove(old self, self, at)
+  }
 
   edit node = @root else panic("only an entry that's in the tree is removed")
   if place.is_before(node.entry.place) {

@@ -16,8 +16,20 @@ pub spec fn Tree.position(self, place: Place<T, K>) -> Int {
   node.left.entries().size + 1 + node.right.position(place)
 }
 
+// Every node's count of rows is up to date, which is all that a lookup needs.
+pub spec fn Tree.has_right_rows(self) -> Bool {
+  claim if result { @rows() == @entries().sum(entry => entry.rows) }
+
+  node = @root else return true
+  node.left.has_right_rows()
+    and node.right.has_right_rows()
+    and node.rows == node.left.rows() + node.entry.rows + node.right.rows()
+}
+
 // Every node is balanced, and its totals are up to date.
 pub spec fn Tree.is_sound(self, combiner: C) -> Bool {
+  claim if result { @has_right_rows() }
+
   node = @root else return true
   node.left.is_sound(combiner)
     and node.right.is_sound(combiner)
@@ -36,4 +48,108 @@ spec fn Tree.is_repair_of(self, node: Node<T, K, C>, combiner: C) -> Bool {
       @is_sound(combiner)
         and (@height() == taller + 1 or (@height() == taller and not -1 <= tilt <= 1))
     }
+}
+
+// The entries are in order, and no two have the same key.
+pub spec fn Tree.is_sorted(self) -> Bool {
+  every j in 0..@entries().size {
+    every i in 0..j {
+      @entries()[i].place.is_before(@entries()[j].place)
+        and @entries()[i].place.key != @entries()[j].place.key
+    }
+  }
+}
+
+pub spec fn Tree.is_valid(self, combiner: C) -> Bool { @is_sound(combiner) and @is_sorted() }
+
+pub spec fn Tree.index_of(self, key: K) -> Int? {
+  try @entries().find_where(entry => entry.place.key == key)
+}
+
+pub spec fn Tree.get(self, key: K) -> Entry<T, K, C.Summary>? { @entries()[try @index_of(key)] }
+
+// This tree has `entry` for a key, and what `before` had for every other key.
+pub spec fn Tree.is_update_of(
+  self,
+  before: Tree<T, K, C>,
+  key: K,
+  entry: Entry<T, K, C.Summary>?,
+) -> Bool {
+  identical(@get(key), entry)
+    and every other: K { other == key or identical(@get(other), before.get(other)) }
+}
+
+// The first row of the entry at an index.
+pub spec fn Tree.start(self, index: Int) -> Int {
+  require 0 <= index <= @entries().size
+
+  @entries()[..index].sum(entry => entry.rows)
+}
+
+// The index in `entries` at which a search for a row ends.
+pub spec fn Tree.index_at(self, row: Int) -> Int {
+  claim 0 <= result <= @entries().size
+
+  node = @root else return 0
+  end = node.left.rows() + node.entry.rows
+  if row < node.left.rows() { return node.left.index_at(row) }
+  if row < end { return node.left.entries().size }
+  node.left.entries().size + 1 + node.right.index_at(row - end)
+}
+
+proof fn sides_are_sorted<T: Ordered + Owned, K: Ordered + Copy + Owned, C: Combiner>(
+  tree: Tree<T, K, C>,
+) {
+  claim if tree.is_sorted() and tree.root is some(node) {
+    node.left.is_sorted() and node.right.is_sorted()
+  }
+
+  if tree.root is some(node) {
+    size = node.left.entries().size
+    prove every i, entry in node.left.entries() { identical(tree.entries()[i], entry) }
+    prove every i, entry in node.right.entries() { identical(tree.entries()[size + 1 + i], entry) }
+  }
+}
+
+// A search ends just after the entries that come before its place.
+pub proof fn position_splits<T: Ordered + Owned, K: Ordered + Copy + Owned, C: Combiner>(
+  tree: Tree<T, K, C>,
+  place: Place<T, K>,
+) {
+  require tree.is_sorted()
+  claim every i, entry in tree.entries() {
+    entry.place.is_before(place) == (i < tree.position(place))
+  }
+
+  if tree.root is some(node) {
+    sides_are_sorted(tree)
+    position_splits(node.left, place)
+    position_splits(node.right, place)
+    prove identical(tree.entries()[node.left.entries().size], node.entry)
+  }
+}
+
+proof fn after_insert<T: Ordered + Owned, K: Ordered + Copy + Owned, C: Combiner>(
+  before: Tree<T, K, C>,
+  after: Tree<T, K, C>,
+  entry: Entry<T, K, C.Summary>,
+) {
+  spec at = before.position(entry.place)
+
+  require before.is_sorted(), before.get(entry.place.key) is none
+  require identical(after.entries(), before.entries()[..at] + [entry] + before.entries()[at..])
+
+  claim after.is_sorted() and after.is_update_of(before, entry.place.key, entry)
+
+  position_splits(before, entry.place)
+}
+
+proof fn after_remove<T: Ordered + Owned, K: Ordered + Copy + Owned, C: Combiner>(
+  before: Tree<T, K, C>,
+  after: Tree<T, K, C>,
+  at: Int,
+) {
+  require before.is_sorted(), 0 <= at < before.entries().size
+  require identical(after.entries(), before.entries().without(at))
+  claim after.is_sorted() and after.is_update_of(before, before.entries()[at].place.key, none)
 }
