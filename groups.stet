@@ -6,6 +6,8 @@ pub module
 import ./order { Place }
 import ./tree { Combiner, Entry, Tree }
 
+part proofs/groups
+
 // What a group or an item is sorted by: `:ascending(value)`, `:descending(value)` or `:last`.
 pub type Rank<T> = order.Rank<T>
 
@@ -42,6 +44,21 @@ pub type Groups<K: Key + Ordered + Copy + Owned, G: Key + Ordered + Copy + Owned
   // Has an entry for each group, which spans all of the group's rows.
   outline: Tree<R.GroupRank, G, NoSummary>,
 }
+  // Each group has just the items that were put in it, in order, and none is empty.
+  claim every _, member in @items { @groups.has(member.group) }
+  claim every key, group in @groups {
+    group.lists(key, @items, @rules) and group.members.entries().size > 0
+  }
+  // The outline has just the groups that exist, in order, with their current places and sizes.
+  claim @outline.is_valid(NoSummary {})
+  claim every key, group in @groups {
+    @outline.get(key) == group.outline_entry(key, @rules.ranking)
+  }
+  claim every key: G { @groups.has(key) or @outline.get(key) is none }
+  // Its settings never change.
+  claim every method {
+    identical(@rules, old @rules) and @starts_expanded == old @starts_expanded
+  }
 
 type Member<G: Owned, Item: Owned> { group: G, item: Item }
 
@@ -66,6 +83,8 @@ NoSummary is Combiner {
 
 // `starts_expanded` says whether a group shows its members when it first appears.
 pub fn Groups.new(take ranking: R, starts_expanded: Bool = true) -> Groups<K, G, R> {
+  claim result.item_count() == 0
+
   Groups {
     rules: Rules { ranking },
     starts_expanded,
@@ -155,6 +174,9 @@ fn Groups.item_row(self, key: K) -> Size? {
 
 // Adds an item to a group, in place of any item in any group that has the same key.
 pub fn Groups.put(edit self, key: K, group: G, take item: R.Item) {
+  claim identical(@get(key), some(old item)) and @group_of(key) == group
+  claim @keeps_items_of(old self, except: key) and @keeps_expansion_of(old self, except: none)
+
   // An item that stays in its group is replaced there, so that the group is never empty meanwhile.
   if @group_of(key) is some(current) and current != group { _ = @remove(key) }
 
@@ -174,6 +196,15 @@ pub fn Groups.put(edit self, key: K, group: G, take item: R.Item) {
 // then nothing has changed.
 pub fn Groups.update<K, G, R, E>(edit self, key: K, change: fn(edit R.Item) fails E) -> Bool
     fails E {
+  claim if succeeds {
+    result == ((old self).get(key) is not none)
+  } else {
+    identical(self, old self)
+  }
+
+  claim @group_of(key) == (old self).group_of(key)
+  claim @keeps_items_of(old self, except: key) and @keeps_expansion_of(old self, except: none)
+
   var item: R.Item = @get(key) else return false
   change(edit item)
   @put(key, @items[key].group, item)
@@ -182,6 +213,10 @@ pub fn Groups.update<K, G, R, E>(edit self, key: K, change: fn(edit R.Item) fail
 
 // Moves an item to a group, or returns false if there's no such item.
 pub fn Groups.move(edit self, key: K, group: G) -> Bool {
+  claim result == ((old self).get(key) is not none) and identical(@get(key), (old self).get(key))
+  claim if result { @group_of(key) == group }
+  claim @keeps_items_of(old self, except: key) and @keeps_expansion_of(old self, except: none)
+
   item = @get(key) else return false
   @put(key, group, item)
   true
@@ -189,6 +224,10 @@ pub fn Groups.move(edit self, key: K, group: G) -> Bool {
 
 // Removes an item and returns it, or returns none if there's no such item.
 pub fn Groups.remove(edit self, key: K) -> R.Item? {
+  claim identical(result, (old self).get(key)) and @get(key) is none
+  claim every other, _ in old @groups { @groups.has(other) or (old self).group_of(key) == other }
+  claim @keeps_items_of(old self, except: key) and @keeps_expansion_of(old self, except: none)
+
   Member { group, item } = take try @items.swap_remove(key)
   edit source = @groups.get(group) else panic("an item's group exists")
   before = source.outline_entry(group, @rules.ranking)
@@ -201,6 +240,10 @@ pub fn Groups.remove(edit self, key: K) -> R.Item? {
 
 // Shows or hides a group's members, or returns false if there's no such group.
 pub fn Groups.set_expanded(edit self, group: G, is_expanded: Bool) -> Bool {
+  claim result == ((old self).is_expanded(group) is not none)
+  claim if result { @is_expanded(group) == is_expanded }
+  claim @keeps_items_of(old self, except: none) and @keeps_expansion_of(old self, except: group)
+
   edit target = @groups.get(group) else return false
   before = target.outline_entry(group, @rules.ranking)
   target.is_expanded = is_expanded
@@ -240,6 +283,14 @@ fn reposition<T: Ordered + Owned, G: Ordered + Copy + Owned>(
   before: Entry<T, G, ()>?,
   take after: Entry<T, G, ()>?,
 ) {
+  claim every key: G {
+    if (old outline).is_valid(NoSummary {})
+        and (old outline).get(key) == before
+        and ((old after)?.place.key else key) == key {
+      outline.is_valid(NoSummary {}) and outline.is_update_of(old outline, key, old after)
+    }
+  }
+
   if before == after { return }
   if before is some(entry) { outline.remove(entry.place, NoSummary {}) }
   if take after is some(entry) { outline.insert(entry, NoSummary {}) }

@@ -30,7 +30,11 @@ type Node<T: Ordered + Owned, K: Ordered + Copy + Owned, C: Combiner> {
   summary: C.Summary,
 }
 
-pub fn Tree.new() -> Tree<T, K, C> { Tree { root: none } }
+pub fn Tree.new() -> Tree<T, K, C> {
+  claim result.is_sorted() and every key: K { result.get(key) is none }
+
+  Tree { root: none }
+}
 
 pub fn Tree.rows(self) -> Size { @root?.rows else 0 }
 

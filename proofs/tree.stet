@@ -52,6 +52,8 @@ spec fn Tree.is_repair_of(self, node: Node<T, K, C>, combiner: C) -> Bool {
 
 // The entries are in order, and no two have the same key.
 pub spec fn Tree.is_sorted(self) -> Bool {
+  opaque
+
   every j in 0..@entries().size {
     every i in 0..j {
       @entries()[i].place.is_before(@entries()[j].place)
@@ -66,7 +68,11 @@ pub spec fn Tree.index_of(self, key: K) -> Int? {
   try @entries().find_where(entry => entry.place.key == key)
 }
 
-pub spec fn Tree.get(self, key: K) -> Entry<T, K, C.Summary>? { @entries()[try @index_of(key)] }
+pub spec fn Tree.get(self, key: K) -> Entry<T, K, C.Summary>? {
+  opaque
+
+  @entries()[try @index_of(key)]
+}
 
 // This tree has `entry` for a key, and what `before` had for every other key.
 pub spec fn Tree.is_update_of(
