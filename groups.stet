@@ -4,7 +4,7 @@
 pub module
 
 import ./order { Place }
-import ./tree { Combiner, Entry, Tree }
+import ./tree { Combiner, Entry, Tree, entry_is_found, key_is_found }
 
 part proofs/groups
 
@@ -119,20 +119,37 @@ pub fn Groups.member_keys(self, group: G) -> List<K> {
 // Returns none if the group has no members.
 pub fn Groups.is_expanded(self, group: G) -> Bool? { @groups.get(group)?.is_expanded }
 
-pub fn Groups.row_count(self) -> Size { @outline.rows() }
+pub fn Groups.row_count(self) -> Size {
+  claim result == @view().size by { sections_add_up(self, @outline.entries().size) }
+
+  @outline.rows()
+}
 
 // Returns what's at a row, counting from 0, or none if there's no such row.
 pub fn Groups.key_at(self, row: Int) -> RowKey<K, G>? {
+  claim if result is some(key) { @expected_row(key) == row }
+  claim result == @view().get(row) by {
+    if result is some(key) { expected_row_has_key(self, key) }
+  }
+
   if not 0 <= row < @row_count() { return none }
   (group, offset) = @outline.key_at(row)
+  proof entry_is_found(@outline, @outline.index_at(row))
   if offset == 0 { return :group(group) }
   (key, _) = @groups[group].members.key_at(offset - 1)
+  proof members_have_one_row(self, group)
+  proof entry_is_found(@groups[group].members, offset - 1)
   :item(key)
 }
 
 // Returns what's at each row from `start` up to but not including `end`, as a scrolling list needs.
 // Rows that don't exist are left out.
 pub fn Groups.keys_between(self, start: Int, end: Int) -> List<RowKey<K, G>> {
+  spec first = max(start, 0)
+
+  claim result.size == max(min(end, @view().size) - first, 0)
+  claim every offset, key in result { key == @view()[first + offset] }
+
   var keys = List<RowKey<K, G>>()
   for row in max(start, 0)..min(end, @row_count()) {
     keys.push(@key_at(row) else panic("every row has a key"))
@@ -143,6 +160,10 @@ pub fn Groups.keys_between(self, start: Int, end: Int) -> List<RowKey<K, G>> {
 
 // Returns the row of a header or an item, or none if it isn't shown.
 pub fn Groups.row_of(self, key: RowKey<K, G>) -> Size? {
+  claim result == @expected_row(key)
+  claim (result is not none) == @is_visible(key)
+  claim if result is some(row) { @view().get(row) == key } by { expected_row_has_key(self, key) }
+
   match key {
     :group(group) => @header_row(group)
     :item(item) => @item_row(item)
@@ -152,6 +173,12 @@ pub fn Groups.row_of(self, key: RowKey<K, G>) -> Size? {
 // Like `row_of`, but gives an item in a collapsed group the row of that group's header, which is
 // where a selection should go.
 pub fn Groups.nearest_row(self, key: RowKey<K, G>) -> Size? {
+  claim if key is :item(item) and @group_of(item) is some(group) and @is_expanded(group) == false {
+    result == @expected_row(:group(group))
+  } else {
+    result == @expected_row(key)
+  }
+
   match key {
     :group(group) => @header_row(group)
     :item(item) => @item_row(item) else @header_row(try @group_of(item))
@@ -159,16 +186,22 @@ pub fn Groups.nearest_row(self, key: RowKey<K, G>) -> Size? {
 }
 
 fn Groups.header_row(self, group: G) -> Size? {
+  claim result == @expected_row(:group(group)) by { key_is_found(@outline, group) }
+
   found = try @groups.get(group)
   entry = found.outline_entry(group, @rules.ranking) else panic("no group is empty")
   @outline.rows_before(entry.place)
 }
 
 fn Groups.item_row(self, key: K) -> Size? {
+  claim result == @expected_row(:item(key)) and (result is not none) == @is_visible(:item(key))
+
   member = try @items.get(key)
   group = @groups[member.group]
   if not group.is_expanded { return none }
   header = @header_row(member.group) else panic("an item's group exists")
+  proof members_have_one_row(self, member.group)
+  proof key_is_found(group.members, key)
   header + 1 + group.members.rows_before(member_place(key, member.item, @rules.ranking))
 }
 

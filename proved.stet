@@ -29,5 +29,17 @@ pub fn put(edit inbox: Inbox, key: Int, group: Int, message: Message) {
   inbox.put(key, group, message)
 }
 
-pub fn key_at(inbox: Inbox, row: Int) -> RowKey<Int, Int>? { inbox.key_at(row) }
-pub fn row_of(inbox: Inbox, key: RowKey<Int, Int>) -> Size? { inbox.row_of(key) }
+// A visible key's row leads back to that key.
+pub proof fn key_round_trips(inbox: Inbox, key: RowKey<Int, Int>) {
+  claim if inbox.row_of(key) returns some(row) {
+    if inbox.key_at(row) returns found { found == key }
+  }
+}
+
+// Every row has a key, which leads back to that row, so nothing is shown twice.
+pub proof fn row_round_trips(inbox: Inbox, row: Int) {
+  require 0 <= row < inbox.row_count()
+  claim if inbox.key_at(row) returns found {
+    found is some(key) and if inbox.row_of(key) returns back { back == row }
+  }
+}

@@ -31,3 +31,119 @@ pub spec fn Groups.keeps_expansion_of(self, before: Groups<K, G, R>, except: G?)
     key == except or group.is_expanded == (before.is_expanded(key) else before.starts_expanded)
   }
 }
+
+// Every row, from the top.
+pub spec fn Groups.view(self) -> [RowKey<K, G>] {
+  @outline.entries().flat_map(entry => @section(entry.place.key))
+}
+
+// A group's header, and then its members if it's expanded.
+pub spec fn Groups.section(self, key: G) -> [RowKey<K, G>] {
+  header = RowKey<K, G>.group(key)
+  group = @groups.get(key) else return []
+  if not group.is_expanded { return [header] }
+  [header] + group.members.entries().map(entry => RowKey<K, G>.item(entry.place.key))
+}
+
+pub spec fn Groups.is_visible(self, key: RowKey<K, G>) -> Bool {
+  match key {
+    :group(group) => @groups.has(group)
+    :item(item) => @group_of(item) is some(group) and @is_expanded(group) == true
+  }
+}
+
+// The row that a key should have, from its indexes in the trees.
+pub spec fn Groups.expected_row(self, key: RowKey<K, G>) -> Int? {
+  match key {
+    :group(group) => @outline.start(try @outline.index_of(group))
+    :item(item) => {
+      member = try @items.get(item)
+      group = try @groups.get(member.group)
+      if not group.is_expanded { return none }
+      header = @outline.start(try @outline.index_of(member.group))
+      header + 1 + try group.members.index_of(item)
+    }
+  }
+}
+
+proof fn members_have_one_row<K: Key + Ordered + Copy + Owned, G: Key + Ordered + Copy + Owned, R: Ranking>(
+  all: Groups<K, G, R>,
+  group: G,
+) {
+  spec members = all.groups[group].members
+
+  require all.groups.has(group)
+
+  claim members.rows() == members.entries().size
+  claim every entry in members.entries() { entry.rows == 1 }
+  claim every index in 0..=members.entries().size { members.start(index) == index }
+
+  prove every index in 0..members.entries().size { members.entries()[index].rows == 1 } by {
+    entry_is_found(members, index)
+  }
+}
+
+proof fn entry_spans_section<K: Key + Ordered + Copy + Owned, G: Key + Ordered + Copy + Owned, R: Ranking>(
+  all: Groups<K, G, R>,
+  index: Int,
+) {
+  spec entry = all.outline.entries()[index]
+
+  require 0 <= index < all.outline.entries().size
+
+  claim all.groups.has(entry.place.key) and all.section(entry.place.key).size == entry.rows
+
+  entry_is_found(all.outline, index)
+  members_have_one_row(all, entry.place.key)
+}
+
+proof fn sections_add_up<K: Key + Ordered + Copy + Owned, G: Key + Ordered + Copy + Owned, R: Ranking>(
+  all: Groups<K, G, R>,
+  count: Int,
+) {
+  require 0 <= count <= all.outline.entries().size
+  claim all.outline.entries()[..count].flat_map(entry => all.section(entry.place.key)).size
+    == all.outline.start(count)
+
+  if count > 0 {
+    sections_add_up(all, count - 1)
+    entry_spans_section(all, count - 1)
+  }
+}
+
+proof fn section_is_in_view<K: Key + Ordered + Copy + Owned, G: Key + Ordered + Copy + Owned, R: Ranking>(
+  all: Groups<K, G, R>,
+  index: Int,
+  offset: Int,
+) {
+  spec entries = all.outline.entries()
+  spec section = all.section(entries[index].place.key)
+
+  require 0 <= index < entries.size, 0 <= offset < section.size
+
+  claim all.view().get(all.outline.start(index) + offset) == section[offset]
+
+  above = entries[..index].flat_map(entry => all.section(entry.place.key))
+  below = entries[index + 1..].flat_map(entry => all.section(entry.place.key))
+  prove identical(entries, entries[..index] + [entries[index]] + entries[index + 1..])
+  prove all.view() == above + section + below
+  sections_add_up(all, index)
+}
+
+proof fn expected_row_has_key<K: Key + Ordered + Copy + Owned, G: Key + Ordered + Copy + Owned, R: Ranking>(
+  all: Groups<K, G, R>,
+  key: RowKey<K, G>,
+) {
+  claim if all.expected_row(key) is some(row) { all.view().get(row) == key }
+
+  if key is :group(group) and all.outline.index_of(group) is some(index) {
+    entry_spans_section(all, index)
+    section_is_in_view(all, index, 0)
+  }
+
+  if key is :item(item)
+      and all.expected_row(key) is some(row)
+      and all.outline.index_of(all.items[item].group) is some(index) {
+    section_is_in_view(all, index, row - all.outline.start(index))
+  }
+}

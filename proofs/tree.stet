@@ -135,6 +135,40 @@ pub proof fn position_splits<T: Ordered + Owned, K: Ordered + Copy + Owned, C: C
   }
 }
 
+// An entry is found by its key, and by its place.
+pub proof fn entry_is_found<T: Ordered + Owned, K: Ordered + Copy + Owned, C: Combiner>(
+  tree: Tree<T, K, C>,
+  index: Int,
+) {
+  spec entry = tree.entries()[index]
+
+  require tree.is_sorted(), 0 <= index < tree.entries().size
+
+  claim tree.index_of(entry.place.key) == index
+    and identical(tree.get(entry.place.key), some(entry))
+  claim tree.position(entry.place) == index
+
+  position_splits(tree, entry.place)
+  prove index == 0 or tree.entries()[index - 1].place.is_before(entry.place)
+}
+
+pub proof fn key_is_found<T: Ordered + Owned, K: Ordered + Copy + Owned, C: Combiner>(
+  tree: Tree<T, K, C>,
+  key: K,
+) {
+  require tree.is_sorted()
+  claim if tree.get(key) is some(entry) {
+    tree.index_of(key) is some(index)
+      and 0 <= index < tree.entries().size
+      and identical(tree.entries()[index], entry)
+      and tree.position(entry.place) == index
+  } else {
+    tree.index_of(key) is none
+  }
+
+  if tree.index_of(key) is some(index) { entry_is_found(tree, index) }
+}
+
 proof fn after_insert<T: Ordered + Owned, K: Ordered + Copy + Owned, C: Combiner>(
   before: Tree<T, K, C>,
   after: Tree<T, K, C>,
