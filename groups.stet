@@ -4,7 +4,7 @@
 pub module
 
 import ./order { Place }
-import ./tree { Combiner, Entry, Tree, entry_is_found, key_is_found }
+import ./tree { Combiner, Entry, Tree, entry_is_found, key_is_found, keys_are_listed }
 
 part proofs/groups
 
@@ -52,7 +52,7 @@ pub type Groups<K: Key + Ordered + Copy + Owned, G: Key + Ordered + Copy + Owned
   // The outline has just the groups that exist, in order, with their current places and sizes.
   claim @outline.is_valid(NoSummary {})
   claim every key, group in @groups {
-    @outline.get(key) == group.outline_entry(key, @rules.ranking)
+    @outline.get(key) is some(entry) and group.is_outlined_by(entry, key, @rules.ranking)
   }
   claim every key: G { @groups.has(key) or @outline.get(key) is none }
   // Its settings never change.
@@ -84,6 +84,7 @@ NoSummary is Combiner {
 // `starts_expanded` says whether a group shows its members when it first appears.
 pub fn Groups.new(take ranking: R, starts_expanded: Bool = true) -> Groups<K, G, R> {
   claim result.item_count() == 0
+  claim identical(result.rules.ranking, old ranking) and result.starts_expanded == starts_expanded
 
   Groups {
     rules: Rules { ranking },
@@ -108,11 +109,33 @@ pub fn Groups.summary(self, group: G) -> read R.Summary? {
 }
 
 // Returns the key of every group, in order.
-pub fn Groups.group_keys(self) -> List<G> { @outline.keys() }
+pub fn Groups.group_keys(self) -> List<G> {
+  // A group is listed exactly when some item is in it.
+  claim every group: G { result.has(group) == @groups.has(group) } by { keys_are_listed(@outline) }
+  claim every group: G {
+    result.has(group) == any _, member in @items { member.group == group }
+  } by {
+    group_has_member(self, group)
+  }
+
+  claim every j in 0..result.size {
+    every i in 0..j { @is_group_before(result[i], result[j]) }
+  } by {
+    keys_are_listed(@outline)
+  }
+
+  @outline.keys()
+}
 
 // Returns the keys of a group's members, in order, even if it's collapsed.
 pub fn Groups.member_keys(self, group: G) -> List<K> {
+  claim every key: K { result.has(key) == (@group_of(key) == group) }
+  claim every j in 0..result.size {
+    every i in 0..j { @is_item_before(result[i], result[j]) }
+  }
+
   found = @groups.get(group) else return []
+  proof keys_are_listed(found.members)
   found.members.keys()
 }
 

@@ -43,3 +43,56 @@ pub proof fn row_round_trips(inbox: Inbox, row: Int) {
     found is some(key) and if inbox.row_of(key) returns back { back == row }
   }
 }
+
+// A thread is only ever dated by a message that's still in it, and has none that's newer.
+pub proof fn summary_is_of_newest_message(inbox: Inbox, group: Int) {
+  require inbox.member_keys(group) returns _
+  claim if inbox.summary(group) is some(thread) {
+    (any key: Int { is_sent_at(inbox, group, key, thread.newest) }) and every key: Int {
+      if inbox.group_of(key) == group and inbox.get(key) is some(message) {
+        message.sent <= thread.newest
+      }
+    }
+  }
+
+  groups.summary_is_current(inbox, group)
+  keys = inbox.member_keys(group)
+  parts = inbox.summaries_of(keys)
+  combined_is_newest(inbox, parts)
+  prove every i, key in keys { is_sent_at(inbox, group, key, parts[i].newest) }
+}
+
+spec fn is_sent_at(inbox: Inbox, group: Int, key: Int, sent: Int) -> Bool {
+  inbox.group_of(key) == group and inbox.get(key)?.sent == sent
+}
+
+proof fn combined_is_newest(inbox: Inbox, parts: [Thread]) {
+  claim if inbox.combined(parts) is some(whole) {
+    (every part in parts { part.newest <= whole.newest })
+      and any part in parts { part.newest == whole.newest }
+  }
+
+  if parts.size > 0 { combined_is_newest(inbox, parts[..parts.size - 1]) }
+}
+
+// No thread is above one with a newer message, and ties go to the lower key. This doesn't use the
+// package's own comparison, so it would show a mistake in that.
+pub proof fn newest_thread_is_first(inbox: Inbox, i: Int, j: Int) {
+  spec keys = inbox.group_keys()
+
+  require 0 <= i < j < keys.size
+
+  claim inbox.summary(keys[i]) is some(upper)
+    and inbox.summary(keys[j]) is some(lower)
+    and (upper.newest > lower.newest or (upper.newest == lower.newest and keys[i] < keys[j]))
+}
+
+pub proof fn oldest_message_is_first(inbox: Inbox, group: Int, i: Int, j: Int) {
+  spec keys = inbox.member_keys(group)
+
+  require 0 <= i < j < keys.size
+
+  claim inbox.get(keys[i]) is some(upper)
+    and inbox.get(keys[j]) is some(lower)
+    and (upper.sent, keys[i]) < (lower.sent, keys[j])
+}

@@ -17,6 +17,18 @@ spec fn Group.lists<K, R, G: Key + Owned>(
   }
 }
 
+// The entry has the place that the group's summary gives it, and spans the rows that it shows.
+spec fn Group.is_outlined_by<K, R, G: Ordered + Copy + Owned>(
+  self,
+  entry: Entry<R.GroupRank, G, ()>,
+  key: G,
+  ranking: R,
+) -> Bool {
+  @members.summary() is some(summary)
+    and entry.place == Place.new(ranking.rank_group(summary), key)
+    and entry.rows == 1 + (if @is_expanded { @members.rows() } else { 0 })
+}
+
 // Every item but `except` is as it was, and in the same group.
 pub spec fn Groups.keeps_items_of(self, before: Groups<K, G, R>, except: K?) -> Bool {
   every key: K {
@@ -30,6 +42,20 @@ pub spec fn Groups.keeps_expansion_of(self, before: Groups<K, G, R>, except: G?)
   every key, group in @groups {
     key == except or group.is_expanded == (before.is_expanded(key) else before.starts_expanded)
   }
+}
+
+pub spec fn Groups.is_group_before(self, first: G, second: G) -> Bool {
+  @summary(first) is some(a)
+    and @summary(second) is some(b)
+    and Place.new(@rules.ranking.rank_group(a), first)
+      .is_before(Place.new(@rules.ranking.rank_group(b), second))
+}
+
+pub spec fn Groups.is_item_before(self, first: K, second: K) -> Bool {
+  @get(first) is some(a)
+    and @get(second) is some(b)
+    and Place.new(@rules.ranking.rank_item(a), first)
+      .is_before(Place.new(@rules.ranking.rank_item(b), second))
 }
 
 // Every row, from the top.
@@ -64,6 +90,48 @@ pub spec fn Groups.expected_row(self, key: RowKey<K, G>) -> Int? {
       header + 1 + try group.members.index_of(item)
     }
   }
+}
+
+proof fn group_has_member<K: Key + Ordered + Copy + Owned, G: Key + Ordered + Copy + Owned, R: Ranking>(
+  all: Groups<K, G, R>,
+  group: G,
+) {
+  claim if all.groups.has(group) {
+    any _, member in all.items { member.group == group }
+  }
+
+  if all.groups.get(group) is some(found) {
+    entry_is_found(found.members, 0)
+    prove all.group_of(found.members.entries()[0].place.key) == group
+  }
+}
+
+// A group's summary is what summarizing its members from scratch would give.
+pub proof fn summary_is_current<K: Key + Ordered + Copy + Owned, G: Key + Ordered + Copy + Owned, R: Ranking>(
+  all: Groups<K, G, R>,
+  group: G,
+) {
+  require tree.is_associative(all.rules)
+  claim identical(all.summary(group), all.combined(all.summaries_of(all.member_keys(group))))
+
+  if all.groups.get(group) is some(found) {
+    keys_are_listed(found.members)
+    tree.summary_is_of_entries(found.members, all.rules)
+    prove identical(
+      all.summaries_of(all.member_keys(group)),
+      found.members.entries().map(entry => entry.summary),
+    )
+  }
+}
+
+pub spec fn Groups.combined(self, summaries: [R.Summary]) -> R.Summary? {
+  tree.combined(summaries, @rules)
+}
+
+pub spec fn Groups.summaries_of(self, keys: [K]) -> [R.Summary] {
+  require every key in keys { @items.has(key) }
+
+  keys.map(key => @rules.ranking.summarize(@items[key].item))
 }
 
 proof fn members_have_one_row<K: Key + Ordered + Copy + Owned, G: Key + Ordered + Copy + Owned, R: Ranking>(

@@ -169,6 +169,22 @@ pub proof fn key_is_found<T: Ordered + Owned, K: Ordered + Copy + Owned, C: Comb
   if tree.index_of(key) is some(index) { entry_is_found(tree, index) }
 }
 
+pub proof fn keys_are_listed<T: Ordered + Owned, K: Ordered + Copy + Owned, C: Combiner>(
+  tree: Tree<T, K, C>,
+) {
+  require tree.is_sorted()
+  claim every entry in tree.entries() { identical(tree.get(entry.place.key), some(entry)) }
+  claim every key: K {
+    (tree.get(key) is not none) == tree.entries().map(entry => entry.place.key).has(key)
+  }
+
+  prove every index, entry in tree.entries() {
+    identical(tree.get(entry.place.key), some(entry))
+  } by {
+    entry_is_found(tree, index)
+  }
+}
+
 proof fn after_insert<T: Ordered + Owned, K: Ordered + Copy + Owned, C: Combiner>(
   before: Tree<T, K, C>,
   after: Tree<T, K, C>,
@@ -192,4 +208,58 @@ proof fn after_remove<T: Ordered + Owned, K: Ordered + Copy + Owned, C: Combiner
   require before.is_sorted(), 0 <= at < before.entries().size
   require identical(after.entries(), before.entries().without(at))
   claim after.is_sorted() and after.is_update_of(before, before.entries()[at].place.key, none)
+}
+
+pub spec fn is_associative<C: Combiner>(combiner: C) -> Bool {
+  every a: C.Summary {
+    every b: C.Summary {
+      every c: C.Summary {
+        identical(
+          combiner.combine(combiner.combine(a, b), c),
+          combiner.combine(a, combiner.combine(b, c)),
+        )
+      }
+    }
+  }
+}
+
+// Combines summaries one at a time, from first to last.
+pub spec fn combined<C: Combiner>(summaries: [C.Summary], combiner: C) -> C.Summary? {
+  claim (result is none) == summaries.is_empty()
+
+  last = try summaries.last()
+  earlier = combined(summaries[..summaries.size - 1], combiner) else return last
+  combiner.combine(earlier, last)
+}
+
+proof fn runs_combine<C: Combiner>(first: [C.Summary], second: [C.Summary], combiner: C) {
+  require is_associative(combiner)
+  claim if combined(first, combiner) is some(a) and combined(second, combiner) is some(b) {
+    identical(combined(first + second, combiner), some(combiner.combine(a, b)))
+  }
+
+  if second.size > 0 {
+    rest = second[..second.size - 1]
+    runs_combine(first, rest, combiner)
+    prove identical((first + second)[..first.size + rest.size], first + rest)
+  }
+}
+
+// The tree's shape makes no difference to its summary.
+pub proof fn summary_is_of_entries<T: Ordered + Owned, K: Ordered + Copy + Owned, C: Combiner>(
+  tree: Tree<T, K, C>,
+  combiner: C,
+) {
+  require is_associative(combiner), tree.is_sound(combiner)
+  claim identical(tree.summary(), combined(tree.entries().map(entry => entry.summary), combiner))
+
+  if tree.root is some(node) {
+    left = node.left.entries().map(entry => entry.summary)
+    right = node.right.entries().map(entry => entry.summary)
+    prove identical(tree.entries().map(entry => entry.summary), left + [node.entry.summary] + right)
+    summary_is_of_entries(node.left, combiner)
+    summary_is_of_entries(node.right, combiner)
+    runs_combine(left, [node.entry.summary], combiner)
+    runs_combine(left + [node.entry.summary], right, combiner)
+  }
 }
