@@ -1,0 +1,39 @@
+// Floats give ranks that can't be compared, and sums that aren't associative. Neither may lose an
+// item or leave a row behind.
+import groups { Groups, Rank, Ranking }
+
+type HighestTotal {}
+
+HighestTotal is Ranking {
+  fn summarize(self, amount: F64) -> F64 { amount }
+  fn combine(self, first: F64, second: F64) -> F64 { first + second }
+  fn rank_group(self, total: F64) -> Rank<F64> { :descending(total) }
+  fn rank_item(self, amount: F64) -> Rank<F64> { :ascending(amount) }
+}
+
+type Totals = Groups<Int, Int, HighestTotal>
+
+test "a group whose rank is NaN goes last, until the cause is removed" {
+  var totals = Totals.new(HighestTotal {})
+  totals.put(1, 10, 5.0)
+  totals.put(2, 20, -1.0)
+  totals.put(0, 10, 0.0 / 0.0)
+  expect totals.group_keys() == [20, 10] and totals.member_keys(10) == [1, 0]
+  _ = totals.remove(0)
+  expect totals.group_keys() == [10, 20] and totals.summary(10) == 5.0
+}
+
+test "rows and keys agree, whatever the floats are" (picks: List<(u8, u8, u8)>) {
+  amounts = [0.0, -0.0, 0.1, 1e308, -1e308, F64.infinity(), -F64.infinity(), 0.0 / 0.0]
+  var totals = Totals.new(HighestTotal {})
+  for (key, group, amount) in picks {
+    totals.put(key % 12, group % 3, amounts[amount % 8])
+    expect totals.row_count() == totals.item_count() + totals.group_count()
+    for row, shown in totals.keys_between(0, totals.row_count()) {
+      expect totals.row_of(shown) == row
+    }
+  }
+
+  for key in 0..12 { _ = totals.remove(key) }
+  expect totals.row_count() == 0 and totals.group_count() == 0
+}
