@@ -100,10 +100,7 @@ proof fn group_has_member<K: Key + Ordered + Copy + Owned, G: Key + Ordered + Co
     any _, member in all.items { member.group == group }
   }
 
-  if all.groups.get(group) is some(found) {
-    entry_is_found(found.members, 0)
-    prove all.group_of(found.members.entries()[0].place.key) == group
-  }
+  if all.groups.get(group) is some(found) { entry_is_found(found.members, 0) }
 }
 
 // A group's summary is what summarizing its members from scratch would give.
@@ -161,7 +158,6 @@ proof fn entry_spans_section<K: Key + Ordered + Copy + Owned, G: Key + Ordered +
 
   claim all.groups.has(entry.place.key) and all.section(entry.place.key).size == entry.rows
 
-  entry_is_found(all.outline, index)
   members_have_one_row(all, entry.place.key)
 }
 
@@ -191,10 +187,10 @@ proof fn section_is_in_view<K: Key + Ordered + Copy + Owned, G: Key + Ordered + 
 
   claim all.view().get(all.outline.start(index) + offset) == section[offset]
 
+  // The view has the sections above this one, then this one, and then the rest.
   above = entries[..index].flat_map(entry => all.section(entry.place.key))
   below = entries[index + 1..].flat_map(entry => all.section(entry.place.key))
-  prove identical(entries, entries[..index] + [entries[index]] + entries[index + 1..])
-  prove all.view() == above + section + below
+  prove all.view() == above + section + below  // So the section starts at above.size.
   sections_add_up(all, index)
 }
 
@@ -206,7 +202,6 @@ proof fn expected_row_has_key<K: Key + Ordered + Copy + Owned, G: Key + Ordered 
 
   if key is :group(group) and all.outline.index_of(group) is some(index) {
     entry_spans_section(all, index)
-    section_is_in_view(all, index, 0)
   }
 
   if key is :item(item)

@@ -103,22 +103,8 @@ pub spec fn Tree.index_at(self, row: Int) -> Int {
   node.left.entries().size + 1 + node.right.index_at(row - end)
 }
 
-proof fn sides_are_sorted<T: Ordered + Owned, K: Ordered + Copy + Owned, C: Combiner>(
-  tree: Tree<T, K, C>,
-) {
-  claim if tree.is_sorted() and tree.root is some(node) {
-    node.left.is_sorted() and node.right.is_sorted()
-  }
-
-  if tree.root is some(node) {
-    size = node.left.entries().size
-    prove every i, entry in node.left.entries() { identical(tree.entries()[i], entry) }
-    prove every i, entry in node.right.entries() { identical(tree.entries()[size + 1 + i], entry) }
-  }
-}
-
 // A search ends just after the entries that come before its place.
-pub proof fn position_splits<T: Ordered + Owned, K: Ordered + Copy + Owned, C: Combiner>(
+proof fn position_splits<T: Ordered + Owned, K: Ordered + Copy + Owned, C: Combiner>(
   tree: Tree<T, K, C>,
   place: Place<T, K>,
 ) {
@@ -128,10 +114,8 @@ pub proof fn position_splits<T: Ordered + Owned, K: Ordered + Copy + Owned, C: C
   }
 
   if tree.root is some(node) {
-    sides_are_sorted(tree)
     position_splits(node.left, place)
     position_splits(node.right, place)
-    prove identical(tree.entries()[node.left.entries().size], node.entry)
   }
 }
 
@@ -147,9 +131,6 @@ pub proof fn entry_is_found<T: Ordered + Owned, K: Ordered + Copy + Owned, C: Co
   claim tree.index_of(entry.place.key) == index
     and identical(tree.get(entry.place.key), some(entry))
   claim tree.position(entry.place) == index
-
-  position_splits(tree, entry.place)
-  prove index == 0 or tree.entries()[index - 1].place.is_before(entry.place)
 }
 
 pub proof fn key_is_found<T: Ordered + Owned, K: Ordered + Copy + Owned, C: Combiner>(
@@ -165,8 +146,6 @@ pub proof fn key_is_found<T: Ordered + Owned, K: Ordered + Copy + Owned, C: Comb
   } else {
     tree.index_of(key) is none
   }
-
-  if tree.index_of(key) is some(index) { entry_is_found(tree, index) }
 }
 
 pub proof fn keys_are_listed<T: Ordered + Owned, K: Ordered + Copy + Owned, C: Combiner>(
@@ -176,12 +155,6 @@ pub proof fn keys_are_listed<T: Ordered + Owned, K: Ordered + Copy + Owned, C: C
   claim every entry in tree.entries() { identical(tree.get(entry.place.key), some(entry)) }
   claim every key: K {
     (tree.get(key) is not none) == tree.entries().map(entry => entry.place.key).has(key)
-  }
-
-  prove every index, entry in tree.entries() {
-    identical(tree.get(entry.place.key), some(entry))
-  } by {
-    entry_is_found(tree, index)
   }
 }
 
@@ -241,7 +214,6 @@ proof fn runs_combine<C: Combiner>(first: [C.Summary], second: [C.Summary], comb
   if second.size > 0 {
     rest = second[..second.size - 1]
     runs_combine(first, rest, combiner)
-    prove identical((first + second)[..first.size + rest.size], first + rest)
   }
 }
 
@@ -259,6 +231,8 @@ pub proof fn summary_is_of_entries<T: Ordered + Owned, K: Ordered + Copy + Owned
     prove identical(tree.entries().map(entry => entry.summary), left + [node.entry.summary] + right)
     summary_is_of_entries(node.left, combiner)
     summary_is_of_entries(node.right, combiner)
+
+    // A node combines its left side with its own entry, and then that with its right side.
     runs_combine(left, [node.entry.summary], combiner)
     runs_combine(left + [node.entry.summary], right, combiner)
   }
