@@ -23,10 +23,27 @@ pub NewestFirst is Ranking {
   fn rank_item(self, message: Message) -> Rank<Int> { :ascending(message.sent) }
 }
 
+pub data Refused {}
+
 pub type Inbox = Groups<Int, Int, NewestFirst>
 
-pub fn put(edit inbox: Inbox, key: Int, group: Int, message: Message) {
+// Calling a method here has its claims proved for an Inbox, with any arguments.
+pub fn use_every_method(key: Int, group: Int, message: Message) {
+  var inbox = Inbox.new(NewestFirst {})
   inbox.put(key, group, message)
+  _ = inbox.update(key, stored => {
+    stored = message
+    if message.is_unread { fail Refused {} }
+  })
+
+  _ = inbox.move(key, group)
+  _ = inbox.set_expanded(group, false)
+  _ = inbox.group_keys()
+  _ = inbox.member_keys(group)
+  _ = inbox.keys_between(0, inbox.row_count())
+  _ = inbox.row_of(:item(key))
+  _ = inbox.nearest_row(:item(key))
+  _ = inbox.remove(key)
 }
 
 // A visible key's row leads back to that key.
