@@ -13,3 +13,8 @@
 4. If I convert a visible key to its row and back, I get that key, and every row has a key.
 5. No item is lost, shown twice or shown in the wrong group, and changing one leaves the others alone.
 6. Collapsing a group hides its members and nothing else, and a group stays as I left it for as long as it has members.
+
+## Other rules
+- A group that disappears forgets whether it was expanded. Editing or replacing its only member doesn't make it disappear.
+- An item that's put or moved into a collapsed group doesn't expand it.
+- If a Ranking mixes directions, `:ascending` ranks come before `:descending` ones.

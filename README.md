@@ -1,2 +1,73 @@
 # groups
-A keyed collection of groups that are ordered by a summary of their members, such as threads by their newest message, with row numbers across the expanded view.
+A Stet package for a keyed collection of groups that are ordered by a summary of their members, such as threads by their newest message. As items are added, edited, moved or removed, it refreshes the summary and repositions the group. Each group has a header row, followed by its members if it's expanded, and you can find the row for a key or the key at a row.
+
+## Using it
+Add it to your program with `stet add DIR local/groups`, where DIR is this folder. Then write a `Ranking`, which says how to summarize and sort.
+
+```stet
+import local/groups { Groups, Rank, Ranking }
+
+data Message { sent: Int, text: Text }
+
+type NewestFirst {}
+
+// Put `pub` before this line if other modules use the collection.
+NewestFirst is Ranking {
+  // A thread's summary is the time of its newest message.
+  fn summarize(self, message: Message) -> Int { message.sent }
+  fn combine(self, first: Int, second: Int) -> Int { max(first, second) }
+
+  fn rank_group(self, newest: Int) -> Rank<Int> { :descending(newest) }
+  fn rank_item(self, message: Message) -> Rank<Int> { :ascending(message.sent) }
+}
+
+test "threads follow their newest message" {
+  // A message's key is an Int, and a thread's is a Text.
+  var inbox = Groups<Int, Text, NewestFirst>.new(NewestFirst {})
+  inbox.put(1, "lunch", Message { sent: 10, text: "Noon?" })
+  inbox.put(2, "rent", Message { sent: 20, text: "It's due." })
+  inbox.put(3, "lunch", Message { sent: 30, text: "Yes!" })
+  expect inbox.keys_between(0, 5) == [:group("lunch"), :item(1), :item(3), :group("rent"), :item(2)]
+
+  _ = inbox.remove(3)
+  expect inbox.group_keys() == ["rent", "lunch"]
+
+  _ = inbox.set_expanded("rent", false)
+  expect inbox.row_of(:item(1)) == 2 and inbox.key_at(2) == :item(1)
+}
+```
+
+- **A summary** can be any value, such as a record with an unread count too. `combine` gets summaries in the members' order, and **must be associative**, as `max`, `min` and adding integers are. If it isn't, a summary depends on the order of past edits. That includes the last bits of a sum of floats.
+- **A rank** is `:ascending(x)` or `:descending(x)`, where x is anything that has `<`, or else `:last`. Use a tuple to sort by several things. A rank with a NaN in it counts as `:last`. Ties go to the lower key, in either direction.
+- **A group** exists for as long as it has members.
+
+demo/main.stet is a whole program, a task board. Run it with `stet run demo/main.stet`.
+
+| Call | What it does |
+|-|-|
+| `new(ranking, starts_expanded: true)` | Makes an empty collection, and says how new groups start. |
+| `put(key, group, item)` | Adds an item, or replaces the one with that key. |
+| `update(key, change)`, `move(key, group)` | Edit or move an item, or return false if there's none. |
+| `remove(key)` | Removes an item and returns it. |
+| `set_expanded(group, is_expanded)` | Expands or collapses a group, or returns false if there's none. |
+| `get(key)`, `group_of(key)` | Return an item, or its group's key. |
+| `summary(group)`, `is_expanded(group)` | Describe a group. |
+| `group_keys()`, `member_keys(group)` | List keys in order, whether or not they're visible. |
+| `item_count()`, `group_count()`, `row_count()` | Count items, groups or visible rows. |
+| `key_at(row)` | Returns `:group(key)` or `:item(key)`. Rows count from 0. |
+| `keys_between(start, end)` | Returns the keys of the rows in `start..end` that exist, for a scrolling list. |
+| `row_of(:group(key))`, `row_of(:item(key))` | Returns a row, or none for an item in a collapsed group. |
+| `nearest_row(…)` | The same, but gives a hidden item its header's row. |
+
+A lookup of something that doesn't exist returns none. Edits and row lookups take logarithmic time, however large a group is. With a million items, bench/main.stet measured an average of under 10 µs for each, and about 200 MB in all.
+
+## What's proved
+- Groups are in the order of their summaries' ranks, members are in the order of their own, and ties are broken by key.
+- A group is listed exactly when some item is in it, and it lists exactly those items.
+- A group's summary is what combining its current members from first to last gives, if `combine` is associative.
+- The rows are each group's header, followed by its members if it's expanded. Every visible key has a row that leads back to it, and every row has a key that leads back to it.
+- `put`, `move` and `remove` do what the table says. They and `update` leave every other item alone, and don't expand or collapse a group. An `update` that fails changes nothing. `set_expanded` changes just its own group.
+
+Generic code is proved for particular types, and not for yours. These rules are proved for the inbox in proved.stet, whose keys and ranks are Ints, and they cover the calls that return.
+
+It's only tested that calls don't panic, that `update` stores the edited item, and that float ranks and `:last` sort as described. The tests also compare every call with a plain list that's regrouped and sorted from scratch. Speed is only measured. If your `Ranking` panics during an edit, as on an overflow, the edit may be half made, so don't go on using that collection.
