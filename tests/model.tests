@@ -8,7 +8,8 @@ type ItemKey = Int where 0 <= it < 8
 type GroupKey = Int where 0 <= it < 4
 type Score = Int where 0 <= it < 4
 
-// An item is ranked by its score. Its flag only shows in its summary, and its note in neither.
+// A summary has an item's score and flag, but not its note. Most rankings leave the flag out of an
+// item's rank, so an edit may change the item alone, its summary too, or its rank as well.
 data Card { score: Int, is_flagged: Bool, note: Int = 0 }
 
 type Edit = rescore(Int) | toggle_flag | annotate
@@ -36,7 +37,27 @@ type Step =
 // A summary has a Digest for each member, so it shows any that's stale, missing or out of order.
 data Digest { score: Int, is_flagged: Bool }
 
-type SortBy = highest | lowest | total | most_flagged
+type SortBy =
+  | highest
+  | lowest
+  | total
+  | most_flagged
+  // A score is the days that are left, and 0 is no deadline.
+  | most_urgent
+  // What's flagged goes first, and then the highest score.
+  | flag_then_score
+  // Scores ascend if they're flagged, and otherwise descend, and 0 goes last.
+  | mixed
+
+type PairRank = Rank<(Int, Int)>
+
+fn urgency(days: Int) -> PairRank {
+  if days == 0 { :last } else { :ascending((days, 0)) }
+}
+
+fn mixed_rank(score: Int, is_flagged: Bool) -> PairRank {
+  if is_flagged or score == 0 { urgency(score) } else { :descending((score, 0)) }
+}
 
 SortBy is Ranking {
   fn summarize(self, card: Card) -> List<Digest> {
@@ -44,63 +65,99 @@ SortBy is Ranking {
   }
 
   fn combine(self, first: List<Digest>, second: List<Digest>) -> List<Digest> { first + second }
-  fn rank_item(self, card: Card) -> Rank<Int> { :descending(card.score) }
 
-  fn rank_group(self, digests: List<Digest>) -> Rank<Int> {
+  fn rank_item(self, card: Card) -> PairRank {
     match self {
-      :highest => :descending(digests[0].score)
-      :lowest => :ascending(digests[digests.size - 1].score)
-      :total => :descending(digests.sum(digest => digest.score))
-      :most_flagged => :descending(digests.count(digest => digest.is_flagged))
+      :highest | :lowest | :total | :most_flagged => :descending((card.score, 0))
+      :most_urgent => urgency(card.score)
+      :flag_then_score => :descending((Int(card.is_flagged), card.score))
+      :mixed => mixed_rank(card.score, card.is_flagged)
+    }
+  }
+
+  fn rank_group(self, digests: List<Digest>) -> PairRank {
+    first = digests[0]
+    total = digests.sum(digest => digest.score)
+    flag_count = digests.count(digest => digest.is_flagged)
+    match self {
+      :highest => :descending((first.score, 0))
+      :lowest => :ascending((digests[digests.size - 1].score, 0))
+      :total => :descending((total, 0))
+      :most_flagged => :descending((flag_count, 0))
+      :most_urgent => urgency(first.score)
+      :flag_then_score => :descending((flag_count, total))
+      :mixed => mixed_rank(total % 4, flag_count % 2 == 1)
     }
   }
 }
 
-type Scores = Groups<Int, Int, SortBy>
-
-data Record { key: Int, group: Int, card: Card }
-
-data Model {
-  sort_by: SortBy,
-  starts_expanded: Bool,
-  records: List<Record> = [],
-  // What each group was last set to, since it appeared.
-  expanded: Map<Int, Bool> = Map(),
+// The model doesn't use a Rank. It sorts by these numbers, always ascending.
+fn item_position(sort_by: SortBy, card: Card) -> (Int, Int) {
+  match sort_by {
+    :highest | :lowest | :total | :most_flagged => (0, -card.score)
+    :most_urgent => (Int(card.score == 0), card.score)
+    :flag_then_score => (Int(not card.is_flagged), -card.score)
+    :mixed => mixed_position(card.score, card.is_flagged)
+  }
 }
 
-fn Model.is_expanded(self, group: Int) -> Bool { @expanded.get(group) else @starts_expanded }
+fn group_position(sort_by: SortBy, cards: [Card]) -> (Int, Int) {
+  scores = cards.map(card => card.score)
+  flag_count = cards.count(card => card.is_flagged)
+  match sort_by {
+    :highest => (0, -(scores.max() else panic("a group has a member")))
+    :lowest => (0, scores.min() else panic("a group has a member"))
+    :total => (0, -scores.sum())
+    :most_flagged => (0, -flag_count)
+    :most_urgent => if scores.filter(days => days > 0).min() is some(days) {
+      (0, days)
+    } else {
+      (1, 0)
+    }
+    :flag_then_score => (-flag_count, -scores.sum())
+    :mixed => mixed_position(scores.sum() % 4, flag_count % 2 == 1)
+  }
+}
 
-fn Model.find(self, key: Int) -> Record? { @records.first_where(record => record.key == key) }
+fn mixed_position(score: Int, is_flagged: Bool) -> (Int, Int) {
+  if score == 0 { (2, 0) } else if is_flagged { (0, score) } else { (1, -score) }
+}
 
-fn Model.set(edit self, key: Int, record: Record?) {
+data Record<K: Owned> { key: K, group: K, card: Card }
+
+data Model<K: Key + Ordered + Copy + Owned> {
+  sort_by: SortBy,
+  starts_expanded: Bool,
+  records: List<Record<K>> = [],
+  // What each group was last set to, since it appeared.
+  expanded: Map<K, Bool> = Map(),
+}
+
+fn Model.is_expanded(self, group: K) -> Bool { @expanded.get(group) else @starts_expanded }
+
+fn Model.find(self, key: K) -> Record<K>? { @records.first_where(record => record.key == key) }
+
+fn Model.set(edit self, key: K, record: Record<K>?) {
   @records.retain(other => other.key != key)
   if record is some(new) { @records.push(new) }
   @expanded.retain((group, _) => @records.any(other => other.group == group))
 }
 
-fn Model.members(self, group: Int) -> List<Record> {
+fn Model.members(self, group: K) -> List<Record<K>> {
   @records
     .filter(record => record.group == group)
-    .sorted_by(record => (-record.card.score, record.key))
+    .sorted_by(record => (item_position(@sort_by, record.card), record.key))
 }
 
-fn Model.group_keys(self) -> List<Int> {
+fn Model.group_keys(self) -> List<K> {
   Set.of(@records.map(record => record.group)).keys().sorted_by(group => {
     cards = @records.filter(record => record.group == group).map(record => record.card)
-    scores = cards.map(card => card.score)
-    position = match @sort_by {
-      :highest => -(scores.max() else panic("a group has a member"))
-      :lowest => scores.min() else panic("a group has a member")
-      :total => -scores.sum()
-      :most_flagged => -cards.count(card => card.is_flagged)
-    }
-
-    (position, group)
+    (group_position(@sort_by, cards), group)
   })
 }
 
-fn Model.rows(self) -> List<RowKey<Int, Int>> {
-  var rows = List<RowKey<Int, Int>>()
+fn Model.rows(self) -> List<RowKey<K, K>> {
+  var rows = List<RowKey<K, K>>()
   for group in @group_keys() {
     rows.push(:group(group))
     if not @is_expanded(group) { continue }
@@ -110,24 +167,24 @@ fn Model.rows(self) -> List<RowKey<Int, Int>> {
   rows
 }
 
-data Pair { real: Scores, model: Model }
+data Pair<K: Key + Ordered + Copy + Owned> { real: Groups<K, K, SortBy>, model: Model<K> }
 
-fn Pair.new(sort_by: SortBy, starts_expanded: Bool) -> Pair {
-  Pair { real: Scores.new(sort_by, starts_expanded), model: Model { sort_by, starts_expanded } }
+fn Pair.new(sort_by: SortBy, starts_expanded: Bool) -> Pair<K> {
+  Pair { real: Groups.new(sort_by, starts_expanded), model: Model { sort_by, starts_expanded } }
 }
 
-fn Pair.put(edit self, key: Int, group: Int, card: Card) {
+fn Pair.put(edit self, key: K, group: K, card: Card) {
   @real.put(key, group, card)
   @model.set(key, Record { key, group, card })
 }
 
-fn Pair.remove(edit self, key: Int) {
+fn Pair.remove(edit self, key: K) {
   expect @real.remove(key) == @model.find(key)?.card
   expect @real.get(key) is none and @real.group_of(key) is none
   @model.set(key, none)
 }
 
-fn Pair.update(edit self, key: Int, change: Edit) {
+fn Pair.update(edit self, key: K, change: Edit) {
   found = @model.find(key)
   expect @real.update(key, card => card.apply(change)) == (found is not none)
   var record = found else return
@@ -136,7 +193,7 @@ fn Pair.update(edit self, key: Int, change: Edit) {
 }
 
 // The edit fails once it has been made, so the model stays as it is.
-fn Pair.failed_update(edit self, key: Int) {
+fn Pair.failed_update(edit self, key: K) {
   outcome: Bool? = @real.update(key, card => {
     card.apply(:rescore(1))
     fail Refused {}
@@ -147,13 +204,13 @@ fn Pair.failed_update(edit self, key: Int) {
   expect outcome == if @model.find(key) is none { false } else { none }
 }
 
-fn Pair.move(edit self, key: Int, group: Int) {
+fn Pair.move(edit self, key: K, group: K) {
   found = @model.find(key)
   expect @real.move(key, group) == (found is not none)
   if found is some(record) { @model.set(key, Record { ..record, group }) }
 }
 
-fn Pair.set_expanded(edit self, group: Int, is_expanded: Bool) {
+fn Pair.set_expanded(edit self, group: K, is_expanded: Bool) {
   exists = @model.records.any(record => record.group == group)
   expect @real.set_expanded(group, is_expanded) == exists
   if exists { @model.expanded[group] = is_expanded }
@@ -190,36 +247,57 @@ fn Pair.check(self) {
   }
 }
 
-test "it matches regrouping and sorting from scratch" (
-  sort_by: SortBy,
-  starts_expanded: Bool,
-  steps: List<Step>,
+// `name` makes an item's or a group's key from its number.
+fn check_steps<K: Key + Ordered + Copy + Owned>(
+  take start: Pair<K>,
+  steps: [Step],
+  name: fn(Int) -> K,
 ) {
-  var pair = Pair.new(sort_by, starts_expanded)
+  var pair = start
   pair.check()
   for step in steps {
     match step {
-      :put(key, group, score, is_flagged) => pair.put(key, group, Card { score, is_flagged })
-      :remove(key) => pair.remove(key)
-      :rescore(key, bits) => pair.update(key, :rescore(bits))
-      :toggle_flag(key) => pair.update(key, :toggle_flag)
-      :annotate(key) => pair.update(key, :annotate)
-      :failed_update(key) => pair.failed_update(key)
-      :move(key, group) => pair.move(key, group)
-      :set_expanded(group, is_expanded) => pair.set_expanded(group, is_expanded)
+      :put(key, group, score, is_flagged) => {
+        pair.put(name(key), name(group), Card { score, is_flagged })
+      }
+      :remove(key) => pair.remove(name(key))
+      :rescore(key, bits) => pair.update(name(key), :rescore(bits))
+      :toggle_flag(key) => pair.update(name(key), :toggle_flag)
+      :annotate(key) => pair.update(name(key), :annotate)
+      :failed_update(key) => pair.failed_update(name(key))
+      :move(key, group) => pair.move(name(key), name(group))
+      :set_expanded(group, is_expanded) => pair.set_expanded(name(group), is_expanded)
     }
 
     pair.check()
   }
 }
 
+test "it matches regrouping and sorting from scratch" (
+  sort_by: SortBy,
+  starts_expanded: Bool,
+  steps: List<Step>,
+) {
+  check_steps(Pair<Int>.new(sort_by, starts_expanded), steps, n => n)
+}
+
+// These aren't in order, and some differ only in case, in length or in how an accent is written.
+const names: List<Text> = ["ab", "", "a", "B", "9", "10", "\u{e9}", "e\u{301}"]
+
+test "it matches with text keys too" (sort_by: SortBy, starts_expanded: Bool, steps: List<Step>) {
+  check_steps(Pair<Text>.new(sort_by, starts_expanded), steps, n => names[n])
+}
+
 // Generated lists are too short to build deep trees.
-test "it still matches after a long run, with a few large groups or many small ones" {
-  group_count = each(3, 60)
-  var pair = Pair.new(each(SortBy.all), starts_expanded: true), rng = random.new(1)
+fn check_long_run<K: Key + Ordered + Copy + Owned>(
+  sort_by: SortBy,
+  group_count: Int,
+  name: fn(Int) -> K,
+) {
+  var pair = Pair<K>.new(sort_by, starts_expanded: true), rng = random.new(1)
   for turn in 1..=2100 {
-    key = rng.below(200)
-    group = rng.below(group_count)
+    key = name(rng.below(200))
+    group = name(rng.below(group_count))
     score = rng.below(50)
     match rng.below(11) {
       0 | 1 => pair.remove(key)
@@ -235,6 +313,14 @@ test "it still matches after a long run, with a few large groups or many small o
     if turn % 25 == 0 { pair.check() }
   }
 
-  for key in 0..200 { pair.remove(key) }
+  for key in 0..200 { pair.remove(name(key)) }
   pair.check()
+}
+
+test "it still matches after a long run, with a few large groups or many small ones" {
+  check_long_run(each(SortBy.all), each(3, 60), n => n)
+}
+
+test "it still matches after a long run with text keys" {
+  check_long_run(each(SortBy.most_urgent, SortBy.mixed), each(3, 60), n => "{n}")
 }
