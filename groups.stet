@@ -258,13 +258,25 @@ pub fn Groups.update<K, G, R, E>(edit self, key: K, change: fn(edit R.Item) fail
     identical(self, old self)
   }
 
+  // `change` is run once, on the item as it was, and what it makes of that is stored.
+  claim edited.calls.size == if (old self).get(key) is none { 0 } else { 1 }
+  claim before edited<R.Item>(item) { identical(some(item), (old self).get(key)) }
+  claim every edited<R.Item>(_) returned item { identical(@get(key), some(item)) }
+  claim if (old self).get(key) is none { identical(self, old self) }
+
   claim @group_of(key) == (old self).group_of(key)
   claim @keeps_items_of(old self, except: key) and @keeps_expansion_of(old self, except: none)
 
-  var item: R.Item = @get(key) else return false
-  change(edit item)
+  item = edited(@get(key) else return false, change)
   @put(key, @items[key].group, item)
   true
+}
+
+// A claim can't name the calls of a closure, so `update` makes its call through this.
+fn edited<T: Copy + Owned, E>(item: T, change: fn(edit T) fails E) -> T fails E {
+  var draft = copy item
+  change(edit draft)
+  draft
 }
 
 // Moves an item to a group, or returns false if there's no such item.

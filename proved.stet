@@ -46,6 +46,15 @@ pub fn use_every_method(key: Int, group: Int, message: Message) {
   _ = inbox.remove(key)
 }
 
+// Marking a message read keeps its rank, and is stored all the same.
+pub fn mark_read(edit inbox: Inbox, key: Int) {
+  claim if (old inbox).get(key) is some(before) {
+    inbox.get(key) == Message { sent: before.sent, is_unread: false }
+  }
+
+  _ = inbox.update(key, message => message.is_unread = false)
+}
+
 // A visible key's row leads back to that key.
 pub proof fn key_round_trips(inbox: Inbox, key: RowKey<Int, Int>) {
   claim if inbox.row_of(key) returns some(row) {
