@@ -4,7 +4,7 @@
 pub module
 
 import ./order { Place }
-import ./tree { Combiner, Entry, Tree, entry_is_found, key_is_found, keys_are_listed }
+import ./tree { Combiner, Entry, Tree, entry_is_found, fits, key_is_found, keys_are_listed }
 
 part proofs/groups
 
@@ -55,6 +55,9 @@ pub type Groups<K: Key + Ordered + Copy + Owned, G: Key + Ordered + Copy + Owned
     @outline.get(key) is some(entry) and group.is_outlined_by(entry, key, @rules.ranking)
   }
   claim every key: G { @groups.has(key) or @outline.get(key) is none }
+  // Each item and each visible row is counted once, so no count can overflow.
+  claim @groups.values().sum(group => group.members.rows()) == @items.size
+  claim @groups.values().sum(group => group.shown_rows()) == @outline.rows()
   // Its settings never change.
   claim every method {
     identical(@rules, old @rules) and @starts_expanded == old @starts_expanded
@@ -212,6 +215,7 @@ fn Groups.header_row(self, group: G) -> Size? {
   claim result == @expected_row(:group(group)) by { key_is_found(@outline, group) }
 
   found = try @groups.get(group)
+  proof counts_are_small(self)
   entry = found.outline_entry(group, @rules.ranking) else panic("no group is empty")
   @outline.rows_before(entry.place)
 }
@@ -225,6 +229,7 @@ fn Groups.item_row(self, key: K) -> Size? {
   header = @header_row(member.group) else panic("an item's group exists")
   proof members_have_one_row(self, member.group)
   proof key_is_found(group.members, key)
+  proof counts_are_small(self)
   header + 1 + group.members.rows_before(member_place(key, member.item, @rules.ranking))
 }
 
@@ -236,10 +241,12 @@ pub fn Groups.put(edit self, key: K, group: G, take item: R.Item) {
   // An item that stays in its group is replaced there, so that the group is never empty meanwhile.
   if @group_of(key) is some(current) and current != group { _ = @remove(key) }
 
+  proof counts_are_small(self)
   edit target =
     @groups.get_or_insert(group, Group { members: Tree.new(), is_expanded: @starts_expanded })
   before = target.outline_entry(group, @rules.ranking)
   if @items.get(key) is some(replaced) {
+    proof key_is_found(target.members, key)
     target.members.remove(member_place(key, replaced.item, @rules.ranking), @rules)
   }
 
@@ -296,9 +303,11 @@ pub fn Groups.remove(edit self, key: K) -> R.Item? {
   claim every other, _ in old @groups { @groups.has(other) or (old self).group_of(key) == other }
   claim @keeps_items_of(old self, except: key) and @keeps_expansion_of(old self, except: none)
 
+  proof counts_are_small(self)
   Member { group, item } = take try @items.swap_remove(key)
   edit source = @groups.get(group) else panic("an item's group exists")
   before = source.outline_entry(group, @rules.ranking)
+  proof key_is_found(source.members, key)
   source.members.remove(member_place(key, item, @rules.ranking), @rules)
   after = source.outline_entry(group, @rules.ranking)
   if after is none { _ = @groups.swap_remove(group) }
@@ -312,6 +321,7 @@ pub fn Groups.set_expanded(edit self, group: G, is_expanded: Bool) -> Bool {
   claim if result { @is_expanded(group) == is_expanded }
   claim @keeps_items_of(old self, except: none) and @keeps_expansion_of(old self, except: group)
 
+  proof counts_are_small(self)
   edit target = @groups.get(group) else return false
   before = target.outline_entry(group, @rules.ranking)
   target.is_expanded = is_expanded
@@ -342,6 +352,8 @@ fn Group.outline_entry<K: Key + Ordered + Copy + Owned, R: Ranking, G: Ordered +
   key: G,
   ranking: R,
 ) -> Entry<R.GroupRank, G, ()>? {
+  proved require fits(1 + @members.rows())
+
   place = Place.new(ranking.rank_group(try @members.summary()), key)
   Entry { place, rows: if @is_expanded { 1 + @members.rows() } else { 1 }, summary: () }
 }
@@ -351,15 +363,22 @@ fn reposition<T: Ordered + Owned, G: Ordered + Copy + Owned>(
   before: Entry<T, G, ()>?,
   take after: Entry<T, G, ()>?,
 ) {
+  proved require outline.is_valid(NoSummary {})
+  proved require if before is some(entry) { outline.get(entry.place.key) == entry }
+  proved require fits(outline.rows() + (after?.rows else 0))
+
+  claim outline.rows() == (old outline).rows() - (before?.rows else 0) + ((old after)?.rows else 0)
   claim every key: G {
-    if (old outline).is_valid(NoSummary {})
-        and (old outline).get(key) == before
-        and ((old after)?.place.key else key) == key {
+    if (old outline).get(key) == before and ((old after)?.place.key else key) == key {
       outline.is_valid(NoSummary {}) and outline.is_update_of(old outline, key, old after)
     }
   }
 
   if before == after { return }
-  if before is some(entry) { outline.remove(entry.place, NoSummary {}) }
+  if before is some(entry) {
+    proof key_is_found(outline, entry.place.key)
+    outline.remove(entry.place, NoSummary {})
+  }
+
   if take after is some(entry) { outline.insert(entry, NoSummary {}) }
 }

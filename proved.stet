@@ -27,23 +27,57 @@ pub data Refused {}
 
 pub type Inbox = Groups<Int, Int, NewestFirst>
 
-// Calling a method here has its claims proved for an Inbox, with any arguments.
-pub fn use_every_method(key: Int, group: Int, message: Message) {
-  var inbox = Inbox.new(NewestFirst {})
-  inbox.put(key, group, message)
-  _ = inbox.update(key, stored => {
-    stored = message
-    if message.is_unread { fail Refused {} }
-  })
+// Any call of any method, with any arguments.
+pub type Call<K: Owned, G: Owned, R: Ranking> =
+  | new(R, Bool)
+  | put(K, G, R.Item)
+  | update(K, R.Item, Refused?)
+  | move(K, G)
+  | remove(K)
+  | set_expanded(G, Bool)
+  | count
+  | describe_item(K)
+  | describe_group(G)
+  | group_keys
+  | member_keys(G)
+  | key_at(Int)
+  | keys_between(Int, Int)
+  | row_of(RowKey<K, G>)
+  | nearest_row(RowKey<K, G>)
 
-  _ = inbox.move(key, group)
-  _ = inbox.set_expanded(group, false)
-  _ = inbox.group_keys()
-  _ = inbox.member_keys(group)
-  _ = inbox.keys_between(0, inbox.row_count())
-  _ = inbox.row_of(:item(key))
-  _ = inbox.nearest_row(:item(key))
-  _ = inbox.remove(key)
+// Calling a method here has its claims proved for the types that this is used with.
+fn make_call<K: Key + Ordered + Copy + Owned, G: Key + Ordered + Copy + Owned, R: Ranking>(
+  edit all: Groups<K, G, R>,
+  call: Call<K, G, R>,
+) fails Refused {
+  match call {
+    :new(ranking, starts_expanded) => all = Groups.new(ranking, starts_expanded)
+    :put(key, group, item) => all.put(key, group, item)
+    :update(key, item, refusal) => _ = all.update(key, stored => {
+      stored = item
+      if refusal is some(reason) { fail reason }
+    })
+    :move(key, group) => _ = all.move(key, group)
+    :remove(key) => _ = all.remove(key)
+    :set_expanded(group, is_expanded) => _ = all.set_expanded(group, is_expanded)
+    :count => _ = (all.item_count(), all.group_count(), all.row_count())
+    :describe_item(key) => _ = (all.get(key), all.group_of(key))
+    :describe_group(group) => _ = (all.summary(group), all.is_expanded(group))
+    :group_keys => _ = all.group_keys()
+    :member_keys(group) => _ = all.member_keys(group)
+    :key_at(row) => _ = all.key_at(row)
+    :keys_between(start, end) => _ = all.keys_between(start, end)
+    :row_of(key) => _ = all.row_of(key)
+    :nearest_row(key) => _ = all.nearest_row(key)
+  }
+}
+
+// Every call returns, whatever is in the inbox.
+pub fn call_inbox(edit inbox: Inbox, call: Call<Int, Int, NewestFirst>) fails Refused {
+  claim never panics except ["deep recursion"]
+  claim terminates
+
+  make_call(edit inbox, call)
 }
 
 // Marking a message read keeps its rank, and is stored all the same.

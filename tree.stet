@@ -1,5 +1,8 @@
 // A sorted list of entries, each of which spans some rows and has a summary. It's an AVL tree whose
 // nodes keep the totals of both, so an edit or a lookup by place or by row takes logarithmic time.
+//
+// The methods are `internal`, since a `proved require` on a `pub` one would have to be proved again
+// by every program that adds this package, for its own types.
 import ./order { Place }
 
 part proofs/tree
@@ -10,9 +13,11 @@ pub trait Combiner {
   combine(self, first: Self.Summary, second: Self.Summary) -> Self.Summary uses nothing
 }
 
+type Span = Size where it >= 1
+
 pub data Entry<T: Ordered + Owned, K: Ordered + Copy + Owned, S: Copy + Owned> {
   place: Place<T, K>,
-  rows: Size,
+  rows: Span,
   summary: S,
 }
 
@@ -29,23 +34,26 @@ type Node<T: Ordered + Owned, K: Ordered + Copy + Owned, C: Combiner> {
   rows: Size,
   summary: C.Summary,
 }
+  // So a height can't overflow if the rows don't.
+  claim @height <= @rows
 
-pub fn Tree.new() -> Tree<T, K, C> {
+internal fn Tree.new() -> Tree<T, K, C> {
   claim result.is_sorted() and every key: K { result.get(key) is none }
 
   Tree { root: none }
 }
 
-pub fn Tree.rows(self) -> Size { @root?.rows else 0 }
+internal fn Tree.rows(self) -> Size { @root?.rows else 0 }
 
 fn Tree.height(self) -> Size { @root?.height else 0 }
 
 // Returns all the entries' summaries combined in order, or none if the tree is empty.
-pub fn Tree.summary(self) -> read C.Summary? { (try @root).summary }
+internal fn Tree.summary(self) -> read C.Summary? { (try @root).summary }
 
 // Counts the rows of the entries that come before a place.
-pub fn Tree.rows_before(self, place: Place<T, K>) -> Size {
-  claim if @has_right_rows() { result == @start(@position(place)) }
+internal fn Tree.rows_before(self, place: Place<T, K>) -> Size {
+  proved require @has_right_rows()
+  claim result == @start(@position(place)) and result <= @rows()
 
   node = @root else return 0
   if place.is_before(node.entry.place) { return node.left.rows_before(place) }
@@ -54,15 +62,15 @@ pub fn Tree.rows_before(self, place: Place<T, K>) -> Size {
 }
 
 // Returns the key of the entry that spans a row, and which of that entry's own rows it is.
-pub fn Tree.key_at(self, row: Size) -> (read K, Size) {
+internal fn Tree.key_at(self, row: Size) -> (read K, Size) {
   spec at = @index_at(row)
 
-  claim if @has_right_rows() {
-    at < @entries().size
-      and result.0 == @entries()[at].place.key
-      and result.1 < @entries()[at].rows
-      and @start(at) + result.1 == row
-  }
+  proved require @has_right_rows() and row < @rows()
+
+  claim at < @entries().size
+    and result.0 == @entries()[at].place.key
+    and result.1 < @entries()[at].rows
+    and @start(at) + result.1 == row
 
   node = @root else panic("the row is in the tree")
   start = node.left.rows()
@@ -73,7 +81,7 @@ pub fn Tree.key_at(self, row: Size) -> (read K, Size) {
 }
 
 // Returns every key, in order.
-pub fn Tree.keys(self) -> List<K> {
+internal fn Tree.keys(self) -> List<K> {
   claim result == @entries().map(entry => entry.place.key)
 
   var keys = List<K>()
@@ -91,13 +99,14 @@ fn Tree.push_keys(self, edit keys: List<K>) {
 }
 
 // Adds an entry at a place that has none.
-pub fn Tree.insert(edit self, take entry: Entry<T, K, C.Summary>, combiner: C) {
+internal fn Tree.insert(edit self, take entry: Entry<T, K, C.Summary>, combiner: C) {
   spec before = (old self).entries()
   spec at = (old self).position((old entry).place)
 
-  claim if (old self).is_sound(combiner) {
-    @is_sound(combiner) and 0 <= @height() - (old self).height() <= 1
-  }
+  proved require @is_sound(combiner) and fits(@rows() + entry.rows)
+
+  claim @is_sound(combiner) and 0 <= @height() - (old self).height() <= 1
+  claim @rows() == (old self).rows() + (old entry).rows
 
   claim if every other in before { other.place != (old entry).place } {
     identical(@entries(), before[..at] + [old entry] + before[at..])
@@ -124,15 +133,15 @@ pub fn Tree.insert(edit self, take entry: Entry<T, K, C.Summary>, combiner: C) {
 }
 
 // Removes the entry at a place that has one.
-pub fn Tree.remove(edit self, place: Place<T, K>, combiner: C) {
+internal fn Tree.remove(edit self, place: Place<T, K>, combiner: C) {
   spec before = (old self).entries()
   spec at = (old self).position(place)
 
-  claim if (old self).is_sound(combiner) {
-    @is_sound(combiner) and 0 <= (old self).height() - @height() <= 1
-  }
+  proved require @is_sound(combiner) and @has_place(place)
 
+  claim @is_sound(combiner) and 0 <= (old self).height() - @height() <= 1
   claim at < before.size and before[at].place == place and identical(@entries(), before.without(at))
+  claim @rows() == (old self).rows() - before[at].rows
 
   claim if (old self).is_valid(combiner) {
     @is_valid(combiner) and @is_update_of(old self, place.key, none)
@@ -156,12 +165,14 @@ pub fn Tree.remove(edit self, place: Place<T, K>, combiner: C) {
 }
 
 fn Tree.remove_first(edit self, combiner: C) -> Entry<T, K, C.Summary> {
-  claim identical([result] + @entries(), (old self).entries())
-  claim if (old self).is_sound(combiner) {
-    @is_sound(combiner) and 0 <= (old self).height() - @height() <= 1
-  }
+  require @root is not none
+  proved require @is_sound(combiner)
 
-  edit node = @root else panic("the tree isn't empty")
+  claim identical([result] + @entries(), (old self).entries())
+  claim @is_sound(combiner) and 0 <= (old self).height() - @height() <= 1
+  claim @rows() == (old self).rows() - result.rows
+
+  edit node = @root else never
   if node.left.root is none {
     Node { entry, right, .. } = take @take_root()
     self = right
@@ -173,16 +184,20 @@ fn Tree.remove_first(edit self, combiner: C) -> Entry<T, K, C.Summary> {
   first
 }
 
-fn Tree.take_root(edit self) -> Node<T, K, C> {
-  root = @root.take() else panic("the tree isn't empty")
+inline fn Tree.take_root(edit self) -> Node<T, K, C> {
+  require @root is not none
+
+  root = @root.take() else never
   take root.value
 }
 
 // Restores the root's balance and totals, after one of its sides has gained or lost an entry.
 fn Tree.repair(edit self, combiner: C) {
+  require @root is not none
+  proved require @root is some(root) and root.value.can_be_repaired(combiner)
   claim (old @root) is some(damaged) and @is_repair_of(damaged.value, combiner)
 
-  edit node = @root else panic("the tree isn't empty")
+  edit node = @root else never
   if node.left.height() > node.right.height() + 1 {
     self = @take_root().rotated_right(combiner)
   } else if node.right.height() > node.left.height() + 1 {
@@ -195,7 +210,8 @@ fn Tree.repair(edit self, combiner: C) {
 }
 
 fn Node.rotated_right(take self, combiner: C) -> Tree<T, K, C> {
-  proved require @left.height() > @right.height() + 1
+  require @left.height() > @right.height() + 1
+  proved require @can_be_repaired(combiner)
   claim result.is_repair_of(old self, combiner)
 
   var node = self
@@ -212,7 +228,8 @@ fn Node.rotated_right(take self, combiner: C) -> Tree<T, K, C> {
 }
 
 fn Node.rotated_left(take self, combiner: C) -> Tree<T, K, C> {
-  proved require @right.height() > @left.height() + 1
+  require @right.height() > @left.height() + 1
+  proved require @can_be_repaired(combiner)
   claim result.is_repair_of(old self, combiner)
 
   var node = self
@@ -234,6 +251,8 @@ fn Tree.joined(
   take right: Tree<T, K, C>,
   combiner: C,
 ) -> Tree<T, K, C> {
+  proved require fits(left.rows() + entry.rows + right.rows())
+
   height = max(left.height(), right.height()) + 1
   rows = left.rows() + entry.rows + right.rows()
   summary = summary_of(left, entry.summary, right, combiner)

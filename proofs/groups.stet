@@ -26,7 +26,11 @@ spec fn Group.is_outlined_by<K, R, G: Ordered + Copy + Owned>(
 ) -> Bool {
   @members.summary() is some(summary)
     and entry.place == Place.new(ranking.rank_group(summary), key)
-    and entry.rows == 1 + (if @is_expanded { @members.rows() } else { 0 })
+    and entry.rows == @shown_rows()
+}
+
+spec fn Group.shown_rows(self) -> Int {
+  1 + (if @is_expanded { @members.rows() } else { 0 })
 }
 
 // Every item but `except` is as it was, and in the same group.
@@ -101,6 +105,14 @@ proof fn group_has_member<K: Key + Ordered + Copy + Owned, G: Key + Ordered + Co
   }
 
   if all.groups.get(group) is some(found) { entry_is_found(found.members, 0) }
+}
+
+// A Map holds under 2^32 entries, so these are far from overflowing.
+proof fn counts_are_small<K: Key + Ordered + Copy + Owned, G: Key + Ordered + Copy + Owned, R: Ranking>(
+  all: Groups<K, G, R>,
+) {
+  claim all.outline.rows() <= all.items.size + all.groups.size
+  claim every _, group in all.groups { group.members.rows() <= all.items.size }
 }
 
 // A group's summary is what summarizing its members from scratch would give.

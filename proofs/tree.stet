@@ -39,15 +39,30 @@ pub spec fn Tree.is_sound(self, combiner: C) -> Bool {
     and identical(node.summary, summary_of(node.left, node.entry.summary, node.right, combiner))
 }
 
-// This tree has a node's entries, and is sound if the node was at most one step out of balance.
+// A count of rows is small enough to store.
+pub spec fn fits(rows: Int) -> Bool { rows <= 1 << 56 }
+
+// A search for a place ends at an entry that has it.
+pub spec fn Tree.has_place(self, place: Place<T, K>) -> Bool {
+  @entries().get(@position(place)) is some(entry) and entry.place == place
+}
+
+// The node's sides are sound, and it's at most one step out of balance.
+spec fn Node.can_be_repaired(self, combiner: C) -> Bool {
+  @left.is_sound(combiner)
+    and @right.is_sound(combiner)
+    and -2 <= @left.height() - @right.height() <= 2
+    and fits(@left.rows() + @entry.rows + @right.rows())
+}
+
+// This tree is sound, and has a node's entries.
 spec fn Tree.is_repair_of(self, node: Node<T, K, C>, combiner: C) -> Bool {
   tilt = node.left.height() - node.right.height()
   taller = max(node.left.height(), node.right.height())
   identical(@entries(), node.left.entries() + [node.entry] + node.right.entries())
-    and if node.left.is_sound(combiner) and node.right.is_sound(combiner) and -2 <= tilt <= 2 {
-      @is_sound(combiner)
-        and (@height() == taller + 1 or (@height() == taller and not -1 <= tilt <= 1))
-    }
+    and @is_sound(combiner)
+    and @rows() == node.left.rows() + node.entry.rows + node.right.rows()
+    and (@height() == taller + 1 or (@height() == taller and not -1 <= tilt <= 1))
 }
 
 // The entries are in order, and no two have the same key.
