@@ -3,7 +3,7 @@
 // of collection.
 import ./groups { Groups, Rank, Ranking, RowKey }
 
-part proofs/board, proofs/inbox
+part proofs/any_ranking, proofs/board, proofs/inbox
 
 pub data Refused {}
 

@@ -48,6 +48,14 @@ pub spec fn Groups.keeps_expansion_of(self, before: Groups<K, G, R>, except: G?)
   }
 }
 
+pub spec fn Groups.group_rank(self, group: G) -> Rank<R.GroupRank>? {
+  @rules.ranking.rank_group(try @summary(group))
+}
+
+pub spec fn Groups.item_rank(self, key: K) -> Rank<R.ItemRank>? {
+  @rules.ranking.rank_item(try @get(key))
+}
+
 pub spec fn Groups.is_group_before(self, first: G, second: G) -> Bool {
   @summary(first) is some(a)
     and @summary(second) is some(b)

@@ -1,0 +1,64 @@
+// A Ranking that looks its answers up in tables. Nothing is assumed about those, so it stands for
+// any Ranking with these types, even one that mixes directions or has no associative `combine`.
+part of proved
+
+pub type Tables {
+  summaries: Map<Int, Int>,
+  combinations: Map<(Int, Int), Int>,
+  group_ranks: Map<Int, Rank<(Int, Int)>>,
+  item_ranks: Map<Int, Rank<(Int, Int)>>,
+}
+
+pub Tables is Ranking {
+  fn summarize(self, item: Int) -> Int { @summaries.get(item) else 0 }
+  fn combine(self, first: Int, second: Int) -> Int { @combinations.get((first, second)) else 0 }
+  fn rank_group(self, summary: Int) -> Rank<(Int, Int)> { @group_ranks.get(summary) else :last }
+  fn rank_item(self, item: Int) -> Rank<(Int, Int)> { @item_ranks.get(item) else :last }
+}
+
+pub type AnyGroups = Groups<Int, Int, Tables>
+
+// Every call returns, whatever the Ranking's answers are.
+pub fn call_any(edit all: AnyGroups, call: Call<Int, Int, Tables>) fails Refused {
+  claim never panics except ["deep recursion"]
+  claim terminates
+
+  make_call(edit all, call)
+}
+
+pub proof fn any_rows_round_trip(all: AnyGroups, key: RowKey<Int, Int>, row: Int) {
+  claim key_round_trips(all, key) and row_round_trips(all, row)
+}
+
+// The order that README.md describes, written without the package's own comparison.
+spec fn is_above(upper: Rank<(Int, Int)>, lower: Rank<(Int, Int)>, has_lower_key: Bool) -> Bool {
+  match (upper, lower) {
+    (:ascending(a), :ascending(b)) => a < b or (a == b and has_lower_key)
+    (:descending(a), :descending(b)) => a > b or (a == b and has_lower_key)
+    (:last, :last) => has_lower_key
+    (:ascending(_), :descending(_)) | (_, :last) => true
+    else => false
+  }
+}
+
+// Groups are in the order of the summaries that they report, even if those aren't what combining
+// from first to last would give.
+pub proof fn any_groups_are_in_order(all: AnyGroups, i: Int, j: Int) {
+  spec keys = all.group_keys()
+
+  require 0 <= i < j < keys.size
+
+  claim all.group_rank(keys[i]) is some(upper)
+    and all.group_rank(keys[j]) is some(lower)
+    and is_above(upper, lower, keys[i] < keys[j])
+}
+
+pub proof fn any_members_are_in_order(all: AnyGroups, group: Int, i: Int, j: Int) {
+  spec keys = all.member_keys(group)
+
+  require 0 <= i < j < keys.size
+
+  claim all.item_rank(keys[i]) is some(upper)
+    and all.item_rank(keys[j]) is some(lower)
+    and is_above(upper, lower, keys[i] < keys[j])
+}
