@@ -4,7 +4,9 @@
 pub module
 
 import ./order { Place }
-import ./tree { Combiner, Entry, Tree, entry_is_found, fits, key_is_found, keys_are_listed }
+import ./tree {
+  Combiner, Entry, Tree, entry_is_found, fits, key_is_found, keys_are_listed, place_is_found,
+}
 
 part proofs/groups
 
@@ -217,6 +219,7 @@ fn Groups.header_row(self, group: G) -> Size? {
   found = try @groups.get(group)
   proof counts_are_small(self)
   entry = found.outline_entry(group, @rules.ranking) else panic("no group is empty")
+  proof place_is_found(@outline, entry.place)
   @outline.rows_before(entry.place)
 }
 
@@ -242,8 +245,10 @@ pub fn Groups.put(edit self, key: K, group: G, take item: R.Item) {
   if @group_of(key) is some(current) and current != group { _ = @remove(key) }
 
   proof counts_are_small(self)
+  spec other_rows = @outline.rows() - (@groups.get(group)?.shown_rows() else 0)
   edit target =
     @groups.get_or_insert(group, Group { members: Tree.new(), is_expanded: @starts_expanded })
+  spec count = target.members.rows() + Int(not @items.has(key))
   before = target.outline_entry(group, @rules.ranking)
   if @items.get(key) is some(replaced) {
     proof key_is_found(target.members, key)
@@ -251,7 +256,9 @@ pub fn Groups.put(edit self, key: K, group: G, take item: R.Item) {
   }
 
   target.members.insert(member_entry(key, item, @rules.ranking), @rules)
+  prove target.members.rows() == count  // The group has only grown if the item is new.
   reposition(edit @outline, before, target.outline_entry(group, @rules.ranking))
+  prove @outline.rows() == other_rows + target.shown_rows()  // No other group's rows have changed.
   @items[key] = Member { group, item }
 }
 
@@ -370,13 +377,15 @@ fn reposition<T: Ordered + Owned, G: Ordered + Copy + Owned>(
   claim outline.rows() == (old outline).rows() - (before?.rows else 0) + ((old after)?.rows else 0)
   claim every key: G {
     if (old outline).get(key) == before and ((old after)?.place.key else key) == key {
-      outline.is_valid(NoSummary {}) and outline.is_update_of(old outline, key, old after)
+      outline.is_valid(NoSummary {})
+        and outline.get(key) == old after
+        and outline.keeps_entries_of(old outline, except: key)
     }
   }
 
   if before == after { return }
   if before is some(entry) {
-    proof key_is_found(outline, entry.place.key)
+    proof place_is_found(outline, entry.place)
     outline.remove(entry.place, NoSummary {})
   }
 

@@ -6,6 +6,8 @@ pub type Rank<T> = ascending(T) | descending(T) | last
 
 // Where something belongs. No two things with different keys tie.
 pub type Place<T: Ordered + Owned, K: Ordered + Owned> { rank: Rank<T>, pub readonly key: K }
+  // Its rank holds no NaN. That says nothing of most types, but the proofs for floats need it.
+  claim @rank == @rank
 
 pub fn Place.new(take rank: Rank<T>, take key: K) -> Place<T, K> {
   // A rank that holds a NaN isn't equal to itself, so a search would never find it again.

@@ -1,19 +1,22 @@
 // A Ranking that looks its answers up in tables. Nothing is assumed about those, so it stands for
 // any Ranking with these types, even one that mixes directions or has no associative `combine`.
+// Its ranks are tuples with a float in them, which may be a NaN or either of the two zeros.
 part of proved
+
+pub type Score = (F64, Int)
 
 pub type Tables {
   summaries: Map<Int, Int>,
   combinations: Map<(Int, Int), Int>,
-  group_ranks: Map<Int, Rank<(Int, Int)>>,
-  item_ranks: Map<Int, Rank<(Int, Int)>>,
+  group_ranks: Map<Int, Rank<Score>>,
+  item_ranks: Map<Int, Rank<Score>>,
 }
 
 pub Tables is Ranking {
   fn summarize(self, item: Int) -> Int { @summaries.get(item) else 0 }
   fn combine(self, first: Int, second: Int) -> Int { @combinations.get((first, second)) else 0 }
-  fn rank_group(self, summary: Int) -> Rank<(Int, Int)> { @group_ranks.get(summary) else :last }
-  fn rank_item(self, item: Int) -> Rank<(Int, Int)> { @item_ranks.get(item) else :last }
+  fn rank_group(self, summary: Int) -> Rank<Score> { @group_ranks.get(summary) else :last }
+  fn rank_item(self, item: Int) -> Rank<Score> { @item_ranks.get(item) else :last }
 }
 
 pub type AnyGroups = Groups<Int, Int, Tables>
@@ -30,9 +33,16 @@ pub proof fn any_rows_round_trip(all: AnyGroups, key: RowKey<Int, Int>, row: Int
   claim key_round_trips(all, key) and row_round_trips(all, row)
 }
 
+spec fn without_nan(rank: Rank<Score>) -> Rank<Score> {
+  match rank {
+    :ascending((x, _)) | :descending((x, _)) if x.is_nan() => :last
+    else => rank
+  }
+}
+
 // The order that README.md describes, written without the package's own comparison.
-spec fn is_above(upper: Rank<(Int, Int)>, lower: Rank<(Int, Int)>, has_lower_key: Bool) -> Bool {
-  match (upper, lower) {
+spec fn is_above(upper: Rank<Score>, lower: Rank<Score>, has_lower_key: Bool) -> Bool {
+  match (without_nan(upper), without_nan(lower)) {
     (:ascending(a), :ascending(b)) => a < b or (a == b and has_lower_key)
     (:descending(a), :descending(b)) => a > b or (a == b and has_lower_key)
     (:last, :last) => has_lower_key

@@ -96,8 +96,11 @@ pub spec fn Tree.is_update_of(
   key: K,
   entry: Entry<T, K, C.Summary>?,
 ) -> Bool {
-  identical(@get(key), entry)
-    and every other: K { other == key or identical(@get(other), before.get(other)) }
+  identical(@get(key), entry) and @keeps_entries_of(before, except: key)
+}
+
+pub spec fn Tree.keeps_entries_of(self, before: Tree<T, K, C>, except: K) -> Bool {
+  every key: K { key == except or identical(@get(key), before.get(key)) }
 }
 
 // The first row of the entry at an index.
@@ -161,6 +164,18 @@ pub proof fn key_is_found<T: Ordered + Owned, K: Ordered + Copy + Owned, C: Comb
   } else {
     tree.index_of(key) is none
   }
+}
+
+// An equal place needn't be identical, since a rank may hold either of a float's two zeros.
+pub proof fn place_is_found<T: Ordered + Owned, K: Ordered + Copy + Owned, C: Combiner>(
+  tree: Tree<T, K, C>,
+  place: Place<T, K>,
+) {
+  require tree.is_sorted(), tree.get(place.key) is some(entry) and entry.place == place
+  claim tree.has_place(place) and tree.index_of(place.key) == tree.position(place)
+
+  key_is_found(tree, place.key)
+  position_splits(tree, place)
 }
 
 pub proof fn keys_are_listed<T: Ordered + Owned, K: Ordered + Copy + Owned, C: Combiner>(
