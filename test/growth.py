@@ -1,0 +1,85 @@
+#!/usr/bin/env python3
+"""Edits and row lookups take logarithmic time.
+
+This counts each call's work with `stet eval --cost`, which doesn't depend on how busy the machine
+is, on a small collection and on one that's 64 times as large.
+"""
+import json
+import subprocess
+import sys
+
+SMALL, LARGE = 2500, 2500 * 64
+
+# Between those sizes, the logarithm of the number of items or groups grows 1.5 to 1.8 times.
+MOST_GROWTH = 2.5
+
+# How many groups `size` items are spread over.
+SHAPES = {
+    "one group": "1",
+    "groups of ten": "size / 10",
+    "groups of one": "size",
+}
+
+# Each is run for 32 keys, from the first to the last. `group` is the key's group.
+CALLS = {
+    "put a new item": "inbox.put(size + n, group, key)",
+    "put a new group": "inbox.put(size + n, size + n, key)",
+    "put over an item": "inbox.put(key, group, size - key)",
+    "update": "_ = inbox.update(key, sent => sent = size - sent)",
+    "update to the same rank": "_ = inbox.update(key, sent => sent = key)",
+    "move": "_ = inbox.move(key, group + 1)",
+    "remove": "_ = inbox.remove(key)",
+    "set_expanded": "_ = inbox.set_expanded(group, false); _ = inbox.set_expanded(group, true)",
+    "key_at": "_ = inbox.key_at((inbox.row_count() - 1) * n / 31)",
+    "keys_between": "_ = inbox.keys_between(key, key + 5)",
+    "row_of a header": "_ = inbox.row_of(:group(group))",
+    "row_of an item": "_ = inbox.row_of(:item(key))",
+    "nearest_row of a header": "_ = inbox.nearest_row(:group(group))",
+    "nearest_row of an item": "_ = inbox.nearest_row(:item(key))",
+    "nearest_row of a hidden item": (
+        "_ = inbox.set_expanded(group, false); _ = inbox.nearest_row(:item(key))"
+    ),
+    "a key that's missing": (
+        "_ = inbox.row_of(:item(-1)); _ = inbox.row_of(:group(-1)); _ = inbox.remove(-1)"
+    ),
+    "the other lookups": (
+        "_ = (inbox.get(key), inbox.group_of(key), inbox.summary(group), inbox.is_expanded(group),"
+        " inbox.item_count(), inbox.group_count(), inbox.row_count())"
+    ),
+}
+
+# The items arrive in order, which is the worst case for a tree that isn't kept balanced.
+FILLED = (
+    "fn filled(size: Int, group_count: Int) -> Groups<Int, Int, NewestFirst> {"
+    " var inbox = Groups<Int, Int, NewestFirst>.new(NewestFirst {});"
+    " for key in 0..size { inbox.put(key, key % group_count, key) }; inbox }"
+)
+
+
+def work_of_calls(size, group_count):
+    """Returns the work of each of CALLS, without that of filling the collection."""
+    start = f"size = {size}; groups = {group_count}; var inbox = filled(size, groups)"
+    lines = [FILLED, start] + [
+        f"  for n in 0..32 {{ key = (size - 1) * n / 31; group = key % groups; {call} }}"
+        for call in CALLS.values()
+    ]
+
+    command = ["stet", "eval", "bench/main.stet", "--cost", "--json", "--for", "5m"]
+    run = subprocess.run(command, input="\n".join(lines), text=True, capture_output=True)
+    cases = [case for line in json.loads(run.stdout)["lines"] for case in line["cases"]]
+    if [case["ending"] for case in cases] != ["finished"] * (1 + len(CALLS)):
+        sys.exit(f"not every call finished:\n{run.stdout}{run.stderr}")
+
+    filling, *calls = [case["work"] for case in cases]
+    return [work - filling for work in calls]
+
+
+is_too_slow = False
+for shape, group_count in SHAPES.items():
+    small_work, large_work = work_of_calls(SMALL, group_count), work_of_calls(LARGE, group_count)
+    for name, small, large in zip(CALLS, small_work, large_work):
+        is_ok = 0 < large <= small * MOST_GROWTH
+        is_too_slow |= not is_ok
+        print(f"{'ok' if is_ok else 'TOO SLOW'}: {name}, in {shape}: {small} to {large} units")
+
+sys.exit(1 if is_too_slow else 0)
