@@ -33,6 +33,13 @@ pub proof fn any_rows_round_trip(all: AnyGroups, key: RowKey<Int, Int>, row: Int
   claim key_round_trips(all, key) and row_round_trips(all, row)
 }
 
+// So the "deep recursion" that's allowed above is never more than about 70 calls.
+pub proof fn any_trees_are_shallow(all: AnyGroups) {
+  claim all.is_shallow()
+
+  groups.trees_are_shallow(all)
+}
+
 spec fn without_nan(rank: Rank<Score>) -> Rank<Score> {
   match rank {
     :ascending((x, _)) | :descending((x, _)) if x.is_nan() => :last

@@ -123,6 +123,22 @@ proof fn counts_are_small<K: Key + Ordered + Copy + Owned, G: Key + Ordered + Co
   claim every _, group in all.groups { group.members.rows() <= all.items.size }
 }
 
+// The height of each tree is logarithmic, and so is the depth of a recursion that goes down it.
+pub spec fn Groups.is_shallow(self) -> Bool {
+  @outline.is_shallow() and every _, group in @groups { group.members.is_shallow() }
+}
+
+pub proof fn trees_are_shallow<K: Key + Ordered + Copy + Owned, G: Key + Ordered + Copy + Owned, R: Ranking>(
+  all: Groups<K, G, R>,
+) {
+  claim all.is_shallow()
+
+  tree.sound_tree_is_shallow(all.outline, NoSummary {})
+  prove every _, group in all.groups { group.members.is_shallow() } by {
+    tree.sound_tree_is_shallow(group.members, all.rules)
+  }
+}
+
 // A group's summary is what summarizing its members from scratch would give.
 pub proof fn summary_is_current<K: Key + Ordered + Copy + Owned, G: Key + Ordered + Copy + Owned, R: Ranking>(
   all: Groups<K, G, R>,

@@ -121,6 +121,22 @@ pub spec fn Tree.index_at(self, row: Int) -> Int {
   node.left.entries().size + 1 + node.right.index_at(row - end)
 }
 
+// Each two levels at least double the rows, so the height is logarithmic.
+pub spec fn Tree.is_shallow(self) -> Bool { (1 << (@height() / 2)) <= @rows() + 1 }
+
+pub proof fn sound_tree_is_shallow<T: Ordered + Owned, K: Ordered + Copy + Owned, C: Combiner>(
+  tree: Tree<T, K, C>,
+  combiner: C,
+) {
+  require tree.is_sound(combiner)
+  claim tree.is_shallow()
+
+  if tree.root is some(node) {
+    sound_tree_is_shallow(node.left, combiner)
+    sound_tree_is_shallow(node.right, combiner)
+  }
+}
+
 // A search ends just after the entries that come before its place.
 proof fn position_splits<T: Ordered + Owned, K: Ordered + Copy + Owned, C: Combiner>(
   tree: Tree<T, K, C>,
