@@ -37,3 +37,47 @@ test "rows and keys agree, whatever the floats are" (picks: List<(u8, u8, u8)>) 
   for key in 0..12 { _ = totals.remove(key) }
   expect totals.row_count() == 0 and totals.group_count() == 0
 }
+
+test "equal groups may not tie on a sum of floats, but do follow the sums that they report" {
+  var totals = Totals.new(HighestTotal {}), amounts: List<F64> = [0.1, 0.2, 0.3, 0.6]
+  for key, amount in amounts { totals.put(key, 10, amount) }
+
+  // The second group gets the same amounts, in each of their 24 orders.
+  for key in 4..8 { totals.put(key, 20, amounts.remove(each(0..amounts.size))) }
+
+  first = totals.summary(10) else panic("the group has members")
+  second = totals.summary(20) else panic("the group has members")
+  expect (first - second).abs() <= F64.epsilon()
+  expect totals.group_keys() == if second > first { [20, 10] } else { [10, 20] }
+}
+
+// This `combine` is as far from associative as can be, since it shows how its runs were split.
+type Bracketed {}
+
+Bracketed is Ranking {
+  fn summarize(self, amount: Int) -> Text { "{amount};" }
+  fn combine(self, first: Text, second: Text) -> Text { "({first}{second})" }
+  fn rank_group(self, summary: Text) -> Rank<Text> { :ascending(summary) }
+  fn rank_item(self, amount: Int) -> Rank<Int> { :ascending(amount) }
+}
+
+test "a summary has each current member once and in order, even if combine isn't associative" (
+  steps: List<(u8, (u8, u8)?)>,
+) {
+  var all = Groups<Int, Int, Bracketed>.new(Bracketed {}), model = Map<Int, (Int, Int)>()
+  for (key, placed) in steps {
+    if placed is some((group, amount)) {
+      all.put(key % 12, group % 2, amount)
+      model[key % 12] = (group % 2, amount)
+    } else {
+      _ = all.remove(key % 12)
+      _ = model.swap_remove(key % 12)
+    }
+
+    for group in 0..2 {
+      amounts = model.values().filter(item => item.0 == group).map(item => item.1).sorted()
+      summary = all.summary(group) else ""
+      expect summary.replace("(", "").replace(")", "") == amounts.map(n => "{n};").join("")
+    }
+  }
+}
