@@ -191,7 +191,6 @@ pub proof fn place_is_found<T: Ordered + Owned, K: Ordered + Copy + Owned, C: Co
   claim tree.has_place(place) and tree.index_of(place.key) == tree.position(place)
 
   key_is_found(tree, place.key)
-  position_splits(tree, place)
 }
 
 pub proof fn keys_are_listed<T: Ordered + Owned, K: Ordered + Copy + Owned, C: Combiner>(
