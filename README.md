@@ -62,12 +62,29 @@ demo/main.stet is a whole program, a task board. Run it with `stet run demo/main
 A lookup of something that doesn't exist returns none. Edits and row lookups take logarithmic time, however large a group is. With a million items, bench/main.stet measured an average of under 10 µs for each, and about 200 MB in all.
 
 ## What's proved
+Generic code is proved for particular types, and not for yours. proved.stet has three collections, and each is proved for any contents and any arguments:
+
+| Collection | Keys | Ranks |
+|-|-|-|
+| An inbox | Int | Ints, with groups descending and members ascending |
+| A task board | Text | Ints, ascending, and `:last` for no deadline |
+| Any Ranking, given as tables of its answers | Int | Tuples of a float and an Int, in any mix of directions, with NaNs and `:last`. Its `combine` needn't be associative |
+
+For all three:
 - Groups are in the order of their summaries' ranks, members are in the order of their own, and ties are broken by key.
 - A group is listed exactly when some item is in it, and it lists exactly those items.
-- A group's summary is what combining its current members from first to last gives, if `combine` is associative.
 - The rows are each group's header, followed by its members if it's expanded. Every visible key has a row that leads back to it, and every row has a key that leads back to it.
-- `put`, `move` and `remove` do what the table says. They and `update` leave every other item alone, and don't expand or collapse a group. An `update` that fails changes nothing. `set_expanded` changes just its own group.
+- `put`, `move` and `remove` do what the table of calls says. They and `update` leave every other item alone, and don't expand or collapse a group. `set_expanded` changes just its own group.
+- `update` edits a copy of the current item once, and stores the result. If the edit fails, nothing changes. That's proved for edits that replace the item or fail, and on the inbox for marking a message read.
+- Every call returns, and none panics, unless it runs out of memory or stack.
 
-Generic code is proved for particular types, and not for yours. These rules are proved for the inbox in proved.stet, whose keys and ranks are Ints, and they cover the calls that return.
+For the inbox and the board, whose `combine` is associative, a group's summary is what combining its current members from first to last gives. So a thread is dated by its newest message, and a project by its most urgent task.
 
-It's only tested that calls don't panic, that `update` stores the edited item, and that float ranks and `:last` sort as described. The tests also compare every call with a plain list that's regrouped and sorted from scratch. Speed is only measured. If your `Ranking` panics during an edit, as on an overflow, the edit may be half made, so don't go on using that collection.
+For the third, the trees that hold the groups and their members are proved to have logarithmic height. That's under 70 levels, and a call's recursion only goes down them.
+
+## What's only tested or checked
+- **Other types.** The tests compare every call with a plain list that's regrouped and sorted from scratch, with Int and Text keys, tuple ranks, `:last` and mixed directions. One adds the package to a new program and releases it.
+- **A summary whose `combine` isn't associative** still has each current member once, and in order. That's only tested.
+- **Logarithmic time** is only tested. test/growth.py counts the work of each edit and lookup with 2,500 items and with 160,000. It's an average, since a `put` now and then has to grow a hash table. The times and the memory above were measured by hand.
+- **The package's own checks still run.** `stet add` reports 5 calls of `panic` and 15 unproved guards, since it doesn't use the proofs. Six of the guards are on the depth of the stack. The panics and the other guards are proved never to fail for the three collections above.
+- **Nothing checks your `Ranking`,** either that `combine` is associative or that it doesn't panic. If it panics during an edit, as on an overflow, the edit may be half made, so don't go on using that collection.
