@@ -33,10 +33,10 @@ fn make_call<K: Key + Ordered + Copy + Owned, G: Key + Ordered + Copy + Owned, R
   match call {
     :new(ranking, starts_expanded) => all = Groups.new(ranking, starts_expanded)
     :put(key, group, item) => all.put(key, group, item)
-    :update(key, item, refusal) => _ = all.update(key, stored => {
-      stored = item
-      if refusal is some(reason) { fail reason }
-    })
+    :update(key, item, refusal) => {
+      var given = List<R.Item>()
+      watch_update(edit all, key, item, refusal, edit given)
+    }
     :move(key, group) => _ = all.move(key, group)
     :remove(key) => _ = all.remove(key)
     :set_expanded(group, is_expanded) => _ = all.set_expanded(group, is_expanded)
@@ -50,6 +50,33 @@ fn make_call<K: Key + Ordered + Copy + Owned, G: Key + Ordered + Copy + Owned, R
     :row_of(key) => _ = all.row_of(key)
     :nearest_row(key) => _ = all.nearest_row(key)
   }
+}
+
+// Makes an edit that replaces the item, and then fails if there's a refusal. It adds each item that
+// it's given to `given`, since the claims on `update` can't see what happens to its closure.
+fn watch_update<K: Key + Ordered + Copy + Owned, G: Key + Ordered + Copy + Owned, R: Ranking>(
+  edit all: Groups<K, G, R>,
+  key: K,
+  item: R.Item,
+  refusal: Refused?,
+  edit given: List<R.Item>,
+) fails Refused {
+  claim if (old all).get(key) is some(before) {
+    identical(given, old given + [before])
+      and if refusal is none {
+        succeeds and identical(all.get(key), some(item))
+      } else {
+        fails and identical(all, old all)
+      }
+  } else {
+    succeeds and identical(given, old given) and identical(all, old all)
+  }
+
+  _ = all.update(key, draft => {
+    given.push(draft)
+    draft = item
+    if refusal is some(reason) { fail reason }
+  })
 }
 
 // A visible key's row leads back to that key.
