@@ -157,8 +157,14 @@ pub proof fn summary_is_current<K: Key + Ordered + Copy + Owned, G: Key + Ordere
   }
 }
 
+// Combines summaries from first to last. It asks the Ranking itself, and not the `Rules` that the
+// trees go through, so that a mistake in those would show.
 pub spec fn Groups.combined(self, summaries: [R.Summary]) -> R.Summary? {
-  tree.combined(summaries, @rules)
+  claim identical(result, tree.combined(summaries, @rules))
+
+  last = try summaries.last()
+  earlier = @combined(summaries[..summaries.size - 1]) else return last
+  @rules.ranking.combine(earlier, last)
 }
 
 pub spec fn Groups.summaries_of(self, keys: [K]) -> [R.Summary] {
