@@ -35,7 +35,7 @@ pub proof fn any_rows_round_trip(all: AnyGroups, key: RowKey<Int, Int>, row: Int
 
 // So the "deep recursion" that's allowed above is never more than about 70 calls.
 pub proof fn any_trees_are_shallow(all: AnyGroups) {
-  claim all.is_shallow()
+  claim all.is_shallow() and all.has_fewer_levels_than(70)
 
   groups.trees_are_shallow(all)
 }

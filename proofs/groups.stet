@@ -128,13 +128,20 @@ pub spec fn Groups.is_shallow(self) -> Bool {
   @outline.is_shallow() and every _, group in @groups { group.members.is_shallow() }
 }
 
+pub spec fn Groups.has_fewer_levels_than(self, limit: Int) -> Bool {
+  @outline.levels() < limit and every _, group in @groups { group.members.levels() < limit }
+}
+
 pub proof fn trees_are_shallow<K: Key + Ordered + Copy + Owned, G: Key + Ordered + Copy + Owned, R: Ranking>(
   all: Groups<K, G, R>,
 ) {
-  claim all.is_shallow()
+  claim all.is_shallow() and all.has_fewer_levels_than(70)
 
+  counts_are_small(all)
   tree.sound_tree_is_shallow(all.outline, NoSummary {})
-  prove every _, group in all.groups { group.members.is_shallow() } by {
+  prove every _, group in all.groups {
+    group.members.is_shallow() and group.members.levels() < 70
+  } by {
     tree.sound_tree_is_shallow(group.members, all.rules)
   }
 }

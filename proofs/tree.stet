@@ -124,12 +124,18 @@ pub spec fn Tree.index_at(self, row: Int) -> Int {
 // Each two levels at least double the rows, so the height is logarithmic.
 pub spec fn Tree.is_shallow(self) -> Bool { (1 << (@height() / 2)) <= @rows() + 1 }
 
+// The longest way down, which is counted here and not read from the nodes.
+pub spec fn Tree.levels(self) -> Int {
+  node = @root else return 0
+  1 + max(node.left.levels(), node.right.levels())
+}
+
 pub proof fn sound_tree_is_shallow<T: Ordered + Owned, K: Ordered + Copy + Owned, C: Combiner>(
   tree: Tree<T, K, C>,
   combiner: C,
 ) {
   require tree.is_sound(combiner)
-  claim tree.is_shallow()
+  claim tree.is_shallow() and tree.levels() == tree.height()
 
   if tree.root is some(node) {
     sound_tree_is_shallow(node.left, combiner)
