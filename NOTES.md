@@ -5,7 +5,7 @@
 - **What is the row of an item in a collapsed group?** SPEC.md says "the row for any key", but promises the round trip only for visible ones. So `row_of` gives none, and `nearest_row` gives the header that hides the item.
 - **In what order are a group's members?** SPEC.md doesn't say. The caller ranks them, and ties are broken by key, as they are for groups.
 - **What is "a way to summarize a group"?** We ask for a summary of one item and an associative way to combine two summaries, and not for a function of all the members, so that an edit doesn't have to read its whole group.
-- **Does "always matches" cover a sum of floats?** Adding floats isn't associative, so two groups that each hold 0.1, 0.2, 0.3 and 0.6 can get sums that differ in the last bit, and then they don't tie. We took it that the caller has to avoid that, as by adding whole cents. To cover it, each edit would have to read its whole group.
+- **Does "always matches" cover a sum of floats?** Adding floats isn't associative, so two groups that each hold 0.1, 0.2, 0.3 and 0.6 may not tie. A group that holds 0, 1e16, -1e16 and 1 can get a sum of 0 and not 1, which puts it below a group with 0.75. We took it that the caller has to avoid that, by adding whole cents or by keeping a list as the summary. To cover it for everyone, each edit would have to read its whole group.
 
 ## Rules that must always hold
 Only the second half of rule 1 and of rule 2 needs an associative `combine`. The rest hold for any Ranking.

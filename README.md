@@ -37,7 +37,8 @@ test "threads follow their newest message" {
 }
 ```
 
-- **A summary** can be any value, such as a record with an unread count too. `combine` gets summaries in the members' order, and **must be associative**, as `max`, `min` and adding integers are. If it isn't, a summary depends on the order of past edits. That includes the last bits of a sum of floats.
+- **A summary** can be any value, such as a record with an unread count too. `combine` gets summaries in the members' order, and **must be associative**, as `max`, `min` and adding integers are. If it isn't, a summary depends on the order of past edits.
+- **Adding floats isn't associative.** Equal groups may not tie, and where large amounts cancel, a group can get quite the wrong total and place. Add whole cents, or else make the summary a list of the amounts, join those in `combine`, and add them up in `rank_group`. A list also suits a median, but each edit then takes time in proportion to its group.
 - **A rank** is `:ascending(x)` or `:descending(x)`, where x is anything that has `<`, or else `:last`. Use a tuple to sort by several things. A rank with a NaN in it counts as `:last`. Ties go to the lower key, in either direction.
 - **A group** exists for as long as it has members.
 

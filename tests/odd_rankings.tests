@@ -51,6 +51,34 @@ test "equal groups may not tie on a sum of floats, but do follow the sums that t
   expect totals.group_keys() == if second > first { [20, 10] } else { [10, 20] }
 }
 
+data Payment { day: Int, amount: F64 }
+
+// Joining lists is associative, so this gets a first-to-last sum, at the cost of reading the group.
+type HighestListedTotal {}
+
+HighestListedTotal is Ranking {
+  fn summarize(self, payment: Payment) -> List<F64> { [payment.amount] }
+  fn combine(self, first: List<F64>, second: List<F64>) -> List<F64> { first + second }
+  fn rank_group(self, amounts: List<F64>) -> Rank<F64> { :descending(amounts.sum()) }
+  fn rank_item(self, payment: Payment) -> Rank<Int> { :ascending(payment.day) }
+}
+
+test "a summary that lists its floats gives the order from scratch, even where they cancel" {
+  var ledger = Groups<Int, Int, HighestListedTotal>.new(HighestListedTotal {})
+  ledger.put(8, 10, Payment { day: 0, amount: 0.75 })
+  ledger.put(9, 30, Payment { day: 0, amount: 1.0 })
+
+  // These add up to 1 from first to last, but to 0 if the last two are added first.
+  amounts = [0.0, 1e16, -1e16, 1.0]
+  var days: List<Int> = [0, 1, 2, 3]
+  while not days.is_empty() {
+    day = days.remove(each(0..days.size))
+    ledger.put(day, 20, Payment { day, amount: amounts[day] })
+  }
+
+  expect ledger.group_keys() == [20, 30, 10]
+}
+
 // This `combine` is as far from associative as can be, since it shows how its runs were split.
 type Bracketed {}
 
