@@ -6,6 +6,8 @@
 - **In what order are a group's members?** SPEC.md doesn't say. The caller ranks them, and ties are broken by key, as they are for groups.
 - **What is "a way to summarize a group"?** We ask for a summary of one item and an associative way to combine two summaries, and not for a function of all the members, so that an edit doesn't have to read its whole group.
 - **Does "always matches" cover a sum of floats?** Adding floats isn't associative, so two groups that each hold 0.1, 0.2, 0.3 and 0.6 may not tie. A group that holds 0, 1e16, -1e16 and 1 can get a sum of 0 and not 1, which puts it below a group with 0.75. We took it that the caller has to avoid that, by adding whole cents or by keeping a list as the summary. To cover it for everyone, each edit would have to read its whole group.
+- **Must a sum work whenever the group's total fits its type?** The members are added in runs, and an edit briefly leaves its own item out, so with mixed signs a partial sum can overflow, and panic, where a first-to-last sum wouldn't. We took it that the caller leaves room. The alternative is again to read the whole group on each edit.
+- **Must a collection survive a panic in its Ranking?** We took it that it needn't, so that edit may be half made. A page, `term_ui.run` and `shared_state` undo it themselves. To undo it here, each edit would have to copy the nodes that it changes.
 
 ## Rules that must always hold
 Only the second half of rule 1 and of rule 2 needs an associative `combine`. The rest hold for any Ranking.
@@ -17,7 +19,7 @@ Only the second half of rule 1 and of rule 2 needs an associative `combine`. The
 5. No item is lost, shown twice or shown in the wrong group, and changing one leaves the others alone.
 6. Collapsing a group hides its members and nothing else, and a group stays as I left it for as long as it has members.
 7. No call panics or hangs, unless my Ranking or my edit does. An edit that succeeds is stored, and one that fails changes nothing.
-8. Edits and row lookups take logarithmic time.
+8. Edits and row lookups take logarithmic time on average, if a summary doesn't grow with its group.
 
 ## Other rules
 - A group that disappears forgets whether it was expanded. Editing or replacing its only member doesn't make it disappear.

@@ -38,8 +38,10 @@ test "threads follow their newest message" {
 ```
 
 - **A summary** can be any value, such as a record with an unread count too. `combine` gets summaries in the members' order, and **must be associative**, as `max`, `min` and adding integers are. If it isn't, a summary depends on the order of past edits.
+- **A sum of integers needs room for any of a group's members,** and not just for their total. With an `i32`, a group of 2 billion, -2 billion and 2 billion overflows when the middle one is edited, so add in an `Int`.
 - **Adding floats isn't associative.** Equal groups may not tie, and where large amounts cancel, a group can get quite the wrong total and place. Add whole cents, or else make the summary a list of the amounts, join those in `combine`, and add them up in `rank_group`. A list also suits a median, but each edit then takes time in proportion to its group.
 - **A rank** is `:ascending(x)` or `:descending(x)`, where x is anything that has `<`, or else `:last`. Use a tuple to sort by several things. A rank with a NaN in it counts as `:last`. Ties go to the lower key, in either direction.
+- **A key** is anything that has `<` and can be a Map's key, such as an Int, a Text or a tuple of them. A variant has no `<`, so use its `name` or its position.
 - **A group** exists for as long as it has members.
 
 demo/main.stet is a whole program, a task board. Run it with `stet run demo/main.stet`.
@@ -60,7 +62,7 @@ demo/main.stet is a whole program, a task board. Run it with `stet run demo/main
 | `row_of(:group(key))`, `row_of(:item(key))` | Returns a row, or none for an item in a collapsed group. |
 | `nearest_row(…)` | The same, but gives a hidden item its header's row. |
 
-A lookup of something that doesn't exist returns none. Edits and row lookups take logarithmic time, however large a group is. With a million items, bench/main.stet measured an average of under 10 µs for each, and about 200 MB in all.
+A lookup of something that doesn't exist returns none. Edits and row lookups take logarithmic time, however large a group is, as long as its summary doesn't grow with it. `update` and `move` also copy the item, so keep a large body in a `Frozen`. With a million items, bench/main.stet measured an average of under 10 µs for each, and about 200 MB in all.
 
 ## What's proved
 Generic code is proved for particular types, and not for yours. proved.stet has three collections, and each is proved for any contents and any arguments:
@@ -85,7 +87,8 @@ For the third, the trees that hold the groups and their members are proved to ha
 
 ## What's only tested or checked
 - **Other types.** The tests compare every call with a plain list that's regrouped and sorted from scratch, with Int and Text keys, tuple ranks, `:last` and mixed directions. One adds the package to a new program and releases it.
+- **The numbers that `item_count` and `group_count` return** are only tested.
 - **A summary whose `combine` isn't associative** still has each current member once, and in order. That's only tested.
-- **Logarithmic time** is only tested. test/growth.py counts the work of each edit and lookup with 2,500 items and with 160,000. It's an average, since a `put` now and then has to grow a hash table. The times and the memory above were measured by hand.
-- **The package's own checks still run.** `stet add` reports 5 calls of `panic` and 15 unproved guards, since it doesn't use the proofs. Six of the guards are on the depth of the stack. The panics and the other guards are proved never to fail for the three collections above.
+- **Logarithmic time** is only tested. test/growth.py counts the work of each edit and lookup with 2,500 items and with 160,000. It's an average, since a `put` now and then has to grow a hash table, which took about 20 ms at half a million items. The times and the memory above were measured by hand.
+- **The package's own checks still run.** `stet add` reports 5 calls of `panic` and 15 unproved guards, since it doesn't use the proofs. Six of the guards are on the depth of the stack. The panics and the other guards are proved never to fail for the three collections above. A program that says `must not panic` can't be released with this package, but one that says `must only panic explicitly` can.
 - **Nothing checks your `Ranking`,** either that `combine` is associative or that it doesn't panic. If it panics during an edit, as on an overflow, the edit may be half made, so don't go on using that collection.

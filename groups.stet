@@ -25,6 +25,8 @@ pub trait Ranking: Copy + Owned {
 
   // Joins the summaries of two runs of members, where `first` is the run that's shown higher. It
   // must be associative, as `max` and `+` on integers are, since the runs may be split anywhere.
+  // A run leaves out a member that's being replaced, so a sum needs room for any of the members,
+  // and not just for their total.
   combine(self, first: Self.Summary, second: Self.Summary) -> Self.Summary uses nothing
 
   // Where a group goes. Ties are broken by the groups' keys, ascending.
