@@ -43,6 +43,21 @@ internal fn Tree.new() -> Tree<T, K, C> {
   Tree { root: none }
 }
 
+// Makes a tree of entries that are already in order. It works out each node's summary once, where
+// inserting them one by one would work out the root's again for every entry.
+internal fn Tree.of_sorted<T: Ordered + Copy + Owned, K, C>(
+  entries: [Entry<T, K, C.Summary>],
+  combiner: C,
+) -> Tree<T, K, C> {
+  proved require fits(entries.sum(entry => entry.rows))
+
+  if entries.is_empty() { return Tree.new() }
+  middle = entries.size / 2
+  left = Tree.of_sorted(entries[..middle], combiner)
+  right = Tree.of_sorted(entries[middle + 1..], combiner)
+  Tree.joined(left, entries[middle], right, combiner)
+}
+
 internal fn Tree.rows(self) -> Size { @root?.rows else 0 }
 
 fn Tree.height(self) -> Size { @root?.height else 0 }

@@ -33,6 +33,14 @@ fn check_rows(tree: Numbers, model: [Int]) {
   }
 }
 
+fn check_tree(tree: Numbers, model: [Int]) {
+  _ = checked_height(tree)
+  expect tree.keys() == model
+  expect tree.rows() == model.sum(key => entry_for(key).rows)
+  expect (tree.summary() else "") == model.map(key => entry_for(key).summary).join("")
+  check_rows(tree, model)
+}
+
 // Adds each number that isn't in the tree, and removes each that is.
 fn check_toggling(numbers: [Int]) {
   var tree = Numbers.new(), model = List<Int>()
@@ -46,11 +54,7 @@ fn check_toggling(numbers: [Int]) {
       model.sort()
     }
 
-    _ = checked_height(tree)
-    expect tree.keys() == model
-    expect tree.rows() == model.sum(key => entry_for(key).rows)
-    expect (tree.summary() else "") == model.map(key => entry_for(key).summary).join("")
-    check_rows(tree, model)
+    check_tree(tree, model)
   }
 }
 
@@ -64,4 +68,9 @@ test "it stays balanced when it's filled and emptied in order, in reverse or sca
   check_toggling(
     List.filled_by(101, i => i * fill % 101) + List.filled_by(101, i => i * drain % 101)
   )
+}
+
+test "a sorted list of any size makes a balanced tree" {
+  numbers = List.filled_by(each(0..70), n => n)
+  check_tree(Numbers.of_sorted(numbers.map(entry_for), Joiner {}), numbers)
 }
