@@ -8,7 +8,7 @@ import ./tree {
   Combiner, Entry, Tree, entry_is_found, fits, key_is_found, keys_are_listed, place_is_found,
 }
 
-part proofs/groups
+part filter, proofs/groups
 
 // What a group or an item is sorted by: `:ascending(value)`, `:descending(value)` or `:last`.
 pub type Rank<T> = order.Rank<T>
@@ -39,14 +39,22 @@ pub trait Ranking: Copy + Owned {
 // What a row shows: a group's header, or one of the members that are listed below it.
 pub type RowKey<K, G> = group(G) | item(K)
 
+// What a filter shows of a group that has a matching member. It hides any other group.
+pub type FilterScope =
+  // Just the matching members, whose summary places the group.
+  | matching_members
+  // All of the members, whose summary places the group.
+  | whole_groups
+
 // Items with keys of type K, in groups with keys of type G.
 pub type Groups<K: Key + Ordered + Copy + Owned, G: Key + Ordered + Copy + Owned, R: Ranking> {
   rules: Rules<R>,
   starts_expanded: Bool,
   items: Map<K, Member<G, R.Item>>,
   groups: Map<G, Group<K, R>>,
-  // Has an entry for each group, which spans all of the group's rows.
-  outline: Tree<R.GroupRank, G, NoSummary>,
+  // Has an entry for each group, which spans all the rows that it has when there's no filter.
+  outline: Outline<G, R>,
+  filter: Filter<K, G, R>?,
 }
   // Each group has just the items that were put in it, in order, and none is empty.
   claim every _, member in @items { @groups.has(member.group) }
@@ -70,9 +78,12 @@ pub type Groups<K: Key + Ordered + Copy + Owned, G: Key + Ordered + Copy + Owned
 type Member<G: Owned, Item: Owned> { group: G, item: Item }
 
 type Group<K: Key + Ordered + Copy + Owned, R: Ranking> {
-  members: Tree<R.ItemRank, K, Rules<R>>,
+  members: Members<K, R>,
   is_expanded: Bool,
 }
+
+type Members<K: Ordered + Copy + Owned, R: Ranking> = Tree<R.ItemRank, K, Rules<R>>
+type Outline<G: Ordered + Copy + Owned, R: Ranking> = Tree<R.GroupRank, G, NoSummary>
 
 type Rules<R: Ranking> { ranking: R }
 
@@ -99,6 +110,7 @@ pub fn Groups.new(take ranking: R, starts_expanded: Bool = true) -> Groups<K, G,
     items: Map(),
     groups: Map(),
     outline: Tree.new(),
+    filter: none,
   }
 }
 
@@ -149,10 +161,31 @@ pub fn Groups.member_keys(self, group: G) -> List<K> {
 // Returns none if the group has no members.
 pub fn Groups.is_expanded(self, group: G) -> Bool? { @groups.get(group)?.is_expanded }
 
+// Makes the rows follow a test of each item, in place of any earlier filter. The test is a named
+// function, which may carry values, as in `has_word(_, word)`.
+pub fn Groups.set_filter(edit self, take is_match: fn(R.Item) -> Bool, scope: FilterScope) {
+  @filter = Filter.new(is_match, scope, @items, @groups, @rules)
+}
+
+pub fn Groups.clear_filter(edit self) { @filter = none }
+
+pub fn Groups.has_filter(self) -> Bool { @filter is not none }
+
+// The outline that the rows follow.
+fn Groups.shown_outline(self) -> read Outline<G, R> {
+  if @filter is some(filter) { filter.outline } else { @outline }
+}
+
+// Returns the members that place a group, and that it shows if it's expanded, or none if it's
+// hidden.
+fn Groups.shown_members(self, key: G, group: Group<K, R>) -> read Members<K, R>? {
+  if @filter is some(filter) { filter.shown_members(key, group) } else { group.members }
+}
+
 pub fn Groups.row_count(self) -> Size {
   claim result == @view().size by { sections_add_up(self, @outline.entries().size) }
 
-  @outline.rows()
+  @shown_outline().rows()
 }
 
 // Returns what's at a row, counting from 0, or none if there's no such row.
@@ -163,10 +196,11 @@ pub fn Groups.key_at(self, row: Int) -> RowKey<K, G>? {
   }
 
   if not 0 <= row < @row_count() { return none }
-  (group, offset) = @outline.key_at(row)
+  (group, offset) = @shown_outline().key_at(row)
   proof entry_is_found(@outline, @outline.index_at(row))
   if offset == 0 { return :group(group) }
-  (key, _) = @groups[group].members.key_at(offset - 1)
+  members = @shown_members(group, @groups[group]) else panic("a group that has rows is shown")
+  (key, _) = members.key_at(offset - 1)
   proof members_have_one_row(self, group)
   proof entry_is_found(@groups[group].members, offset - 1)
   :item(key)
@@ -200,8 +234,8 @@ pub fn Groups.row_of(self, key: RowKey<K, G>) -> Size? {
   }
 }
 
-// Like `row_of`, but gives an item in a collapsed group the row of that group's header, which is
-// where a selection should go.
+// Like `row_of`, but gives an item that's collapsed or filtered out the row of its group's header,
+// if that's shown, which is where a selection should go.
 pub fn Groups.nearest_row(self, key: RowKey<K, G>) -> Size? {
   claim if key is :item(item) and @group_of(item) is some(group) and @is_expanded(group) == false {
     result == @expected_row(:group(group))
@@ -220,9 +254,11 @@ fn Groups.header_row(self, group: G) -> Size? {
 
   found = try @groups.get(group)
   proof counts_are_small(self)
-  entry = found.outline_entry(group, @rules.ranking) else panic("no group is empty")
+  members = try @shown_members(group, found)
+  entry =
+    group_entry(group, members, found.is_expanded, @rules.ranking) else panic("no group is empty")
   proof place_is_found(@outline, entry.place)
-  @outline.rows_before(entry.place)
+  @shown_outline().rows_before(entry.place)
 }
 
 fn Groups.item_row(self, key: K) -> Size? {
@@ -231,11 +267,13 @@ fn Groups.item_row(self, key: K) -> Size? {
   member = try @items.get(key)
   group = @groups[member.group]
   if not group.is_expanded { return none }
-  header = @header_row(member.group) else panic("an item's group exists")
+  if @filter is some(filter) and filter.leaves_out(member.item) { return none }
+  members = try @shown_members(member.group, group)
+  header = @header_row(member.group) else panic("a group that's shown has a header")
   proof members_have_one_row(self, member.group)
   proof key_is_found(group.members, key)
   proof counts_are_small(self)
-  header + 1 + group.members.rows_before(member_place(key, member.item, @rules.ranking))
+  header + 1 + members.rows_before(member_place(key, member.item, @rules.ranking))
 }
 
 // Adds an item to a group, in place of any item in any group that has the same key.
@@ -252,6 +290,7 @@ pub fn Groups.put(edit self, key: K, group: G, take item: R.Item) {
     @groups.get_or_insert(group, Group { members: Tree.new(), is_expanded: @starts_expanded })
   spec count = target.members.rows() + Int(not @items.has(key))
   before = target.outline_entry(group, @rules.ranking)
+  shown_before = @filter?.outline_entry(group, target, @rules.ranking)
   if @items.get(key) is some(replaced) {
     proof key_is_found(target.members, key)
     target.members.remove(member_place(key, replaced.item, @rules.ranking), @rules)
@@ -261,6 +300,12 @@ pub fn Groups.put(edit self, key: K, group: G, take item: R.Item) {
   prove target.members.rows() == count  // The group has only grown if the item is new.
   reposition(edit @outline, before, target.outline_entry(group, @rules.ranking))
   prove @outline.rows() == other_rows + target.shown_rows()  // No other group's rows have changed.
+  if edit @filter is some(filter) {
+    if @items.get(key) is some(replaced) { filter.remove(key, group, replaced.item, @rules) }
+    filter.add(key, group, item, @rules)
+    filter.reposition(group, target, shown_before, @rules.ranking)
+  }
+
   @items[key] = Member { group, item }
 }
 
@@ -316,8 +361,14 @@ pub fn Groups.remove(edit self, key: K) -> R.Item? {
   Member { group, item } = take try @items.swap_remove(key)
   edit source = @groups.get(group) else panic("an item's group exists")
   before = source.outline_entry(group, @rules.ranking)
+  shown_before = @filter?.outline_entry(group, source, @rules.ranking)
   proof key_is_found(source.members, key)
   source.members.remove(member_place(key, item, @rules.ranking), @rules)
+  if edit @filter is some(filter) {
+    filter.remove(key, group, item, @rules)
+    filter.reposition(group, source, shown_before, @rules.ranking)
+  }
+
   after = source.outline_entry(group, @rules.ranking)
   if after is none { _ = @groups.swap_remove(group) }
   reposition(edit @outline, before, after)
@@ -333,8 +384,13 @@ pub fn Groups.set_expanded(edit self, group: G, is_expanded: Bool) -> Bool {
   proof counts_are_small(self)
   edit target = @groups.get(group) else return false
   before = target.outline_entry(group, @rules.ranking)
+  shown_before = @filter?.outline_entry(group, target, @rules.ranking)
   target.is_expanded = is_expanded
   reposition(edit @outline, before, target.outline_entry(group, @rules.ranking))
+  if edit @filter is some(filter) {
+    filter.reposition(group, target, shown_before, @rules.ranking)
+  }
+
   true
 }
 
@@ -363,8 +419,20 @@ fn Group.outline_entry<K: Key + Ordered + Copy + Owned, R: Ranking, G: Ordered +
 ) -> Entry<R.GroupRank, G, ()>? {
   proved require fits(1 + @members.rows())
 
-  place = Place.new(ranking.rank_group(try @members.summary()), key)
-  Entry { place, rows: if @is_expanded { 1 + @members.rows() } else { 1 }, summary: () }
+  group_entry(key, @members, @is_expanded, ranking)
+}
+
+// Returns an outline's entry for a group with these members, or none if there aren't any.
+fn group_entry<K: Ordered + Copy + Owned, R: Ranking, G: Ordered + Copy + Owned>(
+  key: G,
+  members: Members<K, R>,
+  is_expanded: Bool,
+  ranking: R,
+) -> Entry<R.GroupRank, G, ()>? {
+  proved require fits(1 + members.rows())
+
+  place = Place.new(ranking.rank_group(try members.summary()), key)
+  Entry { place, rows: if is_expanded { 1 + members.rows() } else { 1 }, summary: () }
 }
 
 fn reposition<T: Ordered + Owned, G: Ordered + Copy + Owned>(

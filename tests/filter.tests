@@ -1,0 +1,130 @@
+// Examples of filtering an inbox, whose threads go newest first and their messages oldest first.
+import groups { FilterScope, Groups, Rank, Ranking }
+
+data Message { sent: Int, is_unread: Bool = false }
+
+type NewestFirst {}
+
+NewestFirst is Ranking {
+  fn summarize(self, message: Message) -> Int { message.sent }
+  fn combine(self, first: Int, second: Int) -> Int { max(first, second) }
+  fn rank_group(self, newest: Int) -> Rank<Int> { :descending(newest) }
+  fn rank_item(self, message: Message) -> Rank<Int> { :ascending(message.sent) }
+}
+
+type Inbox = Groups<Int, Text, NewestFirst>
+
+fn sample() -> Inbox {
+  var inbox = Inbox.new(NewestFirst {})
+  inbox.put(1, "lunch", Message { sent: 10, is_unread: true })
+  inbox.put(2, "rent", Message { sent: 20, is_unread: true })
+  inbox.put(3, "lunch", Message { sent: 30 })
+  inbox.put(4, "trip", Message { sent: 40 })
+  inbox.put(5, "rent", Message { sent: 15 })
+  inbox.put(6, "trip", Message { sent: 5 })
+  inbox
+}
+
+fn is_unread(message: Message) -> Bool { message.is_unread }
+fn is_sent_since(message: Message, start: Int) -> Bool { message.sent >= start }
+
+fn mark(edit inbox: Inbox, key: Int, unread: Bool) {
+  expect inbox.update(key, message => message.is_unread = unread)
+}
+
+// Writes a thread's name for a header, and a message's key for a message.
+fn rows(inbox: Inbox) -> Text {
+  inbox.keys_between(0, inbox.row_count())
+    .map(key => match key {
+      :group(thread) => "{thread}"
+      :item(message) => "{message}"
+    })
+    .join(", ")
+}
+
+test "a collection starts with no filter" {
+  inbox = sample()
+  expect not inbox.has_filter() and rows(inbox) == "trip, 6, 4, lunch, 1, 3, rent, 5, 2"
+}
+
+test "matching members are shown alone, and place their threads" {
+  var inbox = sample()
+  inbox.set_filter(is_unread, :matching_members)
+  expect rows(inbox) == "rent, 2, lunch, 1"
+  expect inbox.row_of(:item(3)) is none and inbox.nearest_row(:item(3)) == 2
+  expect inbox.row_of(:item(4)) is none and inbox.nearest_row(:item(4)) is none
+  expect inbox.row_of(:group("trip")) is none and inbox.nearest_row(:group("trip")) is none
+  expect inbox.summary("lunch") == 30 and inbox.item_count() == 6 and inbox.group_count() == 3
+  expect inbox.group_keys() == ["trip", "lunch", "rent"]
+}
+
+test "a whole thread comes and goes with its matching message" {
+  var inbox = sample()
+  inbox.set_filter(is_unread, :whole_groups)
+  expect rows(inbox) == "lunch, 1, 3, rent, 5, 2"
+  mark(edit inbox, 6, unread: true)
+  mark(edit inbox, 1, unread: false)
+  expect rows(inbox) == "trip, 6, 4, rent, 5, 2"
+}
+
+test "a hidden thread can be collapsed, and stays so" {
+  var inbox = sample()
+  inbox.set_filter(is_unread, :matching_members)
+  expect inbox.set_expanded("trip", false)
+  inbox.put(7, "trip", Message { sent: 12, is_unread: true })
+  expect rows(inbox) == "rent, 2, trip, lunch, 1"
+  expect inbox.nearest_row(:item(7)) == 2
+  _ = inbox.remove(7)
+  inbox.clear_filter()
+  expect rows(inbox) == "trip, lunch, 1, 3, rent, 5, 2"
+}
+
+data Refused {}
+
+test "a collapsed thread comes back collapsed, and a failed edit changes nothing" {
+  var inbox = sample()
+  expect inbox.set_expanded("rent", false)
+  inbox.set_filter(is_unread, :matching_members)
+  mark(edit inbox, 2, unread: false)
+  expect rows(inbox) == "lunch, 1"
+
+  expect inbox.update(1, message => {
+    message.is_unread = false
+    fail Refused {}
+  }) fails Refused {}
+
+  expect rows(inbox) == "lunch, 1"
+  mark(edit inbox, 5, unread: true)
+  expect rows(inbox) == "rent, lunch, 1" and inbox.is_expanded("rent") == false
+}
+
+test "ties and moves work under a filter" {
+  var inbox = sample()
+  inbox.set_filter(is_unread, :matching_members)
+  expect inbox.update(1, message => message.sent = 20)
+  expect rows(inbox) == "lunch, 1, rent, 2"
+  expect inbox.move(2, "trip")
+  expect rows(inbox) == "lunch, 1, trip, 2"
+  inbox.clear_filter()
+  expect rows(inbox) == "trip, 6, 2, 4, lunch, 1, 3, rent, 5"
+}
+
+test "a filter can carry a value, and be replaced by one that nothing matches" {
+  var inbox = sample()
+  inbox.set_filter(is_sent_since(_, 30), :matching_members)
+  expect rows(inbox) == "trip, 4, lunch, 3"
+  inbox.set_filter(is_sent_since(_, 41), :matching_members)
+  expect inbox.row_count() == 0 and inbox.key_at(0) is none and inbox.has_filter()
+  expect inbox.remove(4) == Message { sent: 40 }
+  inbox.clear_filter()
+  expect rows(inbox) == "lunch, 1, 3, rent, 5, 2, trip, 6" and not inbox.has_filter()
+}
+
+test "a filter outlasts every item" {
+  var inbox = sample()
+  inbox.set_filter(is_unread, each(FilterScope.all))
+  for key in 1..=6 { _ = inbox.remove(key) }
+  inbox.put(1, "lunch", Message { sent: 10 })
+  inbox.put(2, "rent", Message { sent: 20, is_unread: true })
+  expect rows(inbox) == "rent, 2"
+}
