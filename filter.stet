@@ -9,6 +9,7 @@ type Filter<K: Key + Ordered + Copy + Owned, G: Key + Ordered + Copy + Owned, R:
   scope: FilterScope,
   // The matching members of each group that has any.
   matches: Map<G, Members<K, R>>,
+  match_count: Size,
   // Has an entry for each of those groups, which spans the rows that it shows.
   outline: Outline<G, R>,
 }
@@ -20,7 +21,14 @@ fn Filter.new(
   groups: Map<G, Group<K, R>>,
   rules: Rules<R>,
 ) -> Filter<K, G, R> {
-  var filter = Filter<K, G, R> { is_match, scope, matches: Map(), outline: Tree.new() }
+  var filter = Filter<K, G, R> {
+    is_match,
+    scope,
+    matches: Map(),
+    match_count: 0,
+    outline: Tree.new(),
+  }
+
   for key, group in groups { filter.add_group(key, group, items, rules) }
   filter
 }
@@ -41,6 +49,7 @@ fn Filter.add_group(
 
   if entries.is_empty() { return }
   @matches[key] = Tree.of_sorted(entries, rules)
+  @match_count += entries.size
   @reposition(key, group, none, rules.ranking)
 }
 
@@ -48,6 +57,7 @@ fn Filter.add_group(
 fn Filter.add(edit self, key: K, group: G, item: R.Item, rules: Rules<R>) {
   if not @is_match(item) { return }
   @matches.get_or_insert(group, Tree.new()).insert(member_entry(key, item, rules.ranking), rules)
+  @match_count += 1
 }
 
 // Undoes `add`. The test is run again, which is sound since a stored function has no effects.
@@ -56,6 +66,7 @@ fn Filter.remove(edit self, key: K, group: G, item: R.Item, rules: Rules<R>) {
   edit matching = @matches.get(group) else panic("a matching item is indexed")
   matching.remove(member_place(key, item, rules.ranking), rules)
   if matching.rows() == 0 { _ = @matches.swap_remove(group) }
+  @match_count -= 1
 }
 
 // Brings the outline up to date with a group, whose entry was `before`.

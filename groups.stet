@@ -171,6 +171,24 @@ pub fn Groups.clear_filter(edit self) { @filter = none }
 
 pub fn Groups.has_filter(self) -> Bool { @filter is not none }
 
+// Counts the items that match, even in collapsed groups. With no filter, every item matches.
+pub fn Groups.match_count(self) -> Size { @filter?.match_count else @items.size }
+
+// Counts a group's members that match, or returns none if there's no such group.
+pub fn Groups.match_count_in(self, group: G) -> Size? {
+  found = try @groups.get(group)
+  filter = @filter else return found.members.rows()
+  filter.matches.get(group)?.rows() else 0
+}
+
+// Counts the groups that have a header.
+pub fn Groups.shown_group_count(self) -> Size { @filter?.matches.size else @groups.size }
+
+// Returns the summary that places a group among the rows, or none if the group isn't shown.
+pub fn Groups.placing_summary(self, group: G) -> read R.Summary? {
+  (try @shown_members(group, try @groups.get(group))).summary()
+}
+
 // The outline that the rows follow.
 fn Groups.shown_outline(self) -> read Outline<G, R> {
   if @filter is some(filter) { filter.outline } else { @outline }

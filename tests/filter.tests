@@ -45,6 +45,9 @@ fn rows(inbox: Inbox) -> Text {
 test "a collection starts with no filter" {
   inbox = sample()
   expect not inbox.has_filter() and rows(inbox) == "trip, 6, 4, lunch, 1, 3, rent, 5, 2"
+  expect inbox.match_count() == 6 and inbox.shown_group_count() == 3
+  expect inbox.match_count_in("lunch") == 2 and inbox.match_count_in("work") is none
+  expect inbox.placing_summary("lunch") == 30 and inbox.placing_summary("work") is none
 }
 
 test "matching members are shown alone, and place their threads" {
@@ -54,7 +57,12 @@ test "matching members are shown alone, and place their threads" {
   expect inbox.row_of(:item(3)) is none and inbox.nearest_row(:item(3)) == 2
   expect inbox.row_of(:item(4)) is none and inbox.nearest_row(:item(4)) is none
   expect inbox.row_of(:group("trip")) is none and inbox.nearest_row(:group("trip")) is none
-  expect inbox.summary("lunch") == 30 and inbox.item_count() == 6 and inbox.group_count() == 3
+  expect inbox.placing_summary("lunch") == 10 and inbox.summary("lunch") == 30
+  expect inbox.placing_summary("trip") is none
+  expect inbox.match_count() == 2 and inbox.shown_group_count() == 2
+  expect inbox.match_count_in("lunch") == 1 and inbox.match_count_in("trip") == 0
+  expect inbox.match_count_in("work") is none
+  expect inbox.item_count() == 6 and inbox.group_count() == 3
   expect inbox.group_keys() == ["trip", "lunch", "rent"]
 }
 
@@ -62,6 +70,7 @@ test "a whole thread comes and goes with its matching message" {
   var inbox = sample()
   inbox.set_filter(is_unread, :whole_groups)
   expect rows(inbox) == "lunch, 1, 3, rent, 5, 2"
+  expect inbox.placing_summary("lunch") == 30 and inbox.match_count() == 2
   mark(edit inbox, 6, unread: true)
   mark(edit inbox, 1, unread: false)
   expect rows(inbox) == "trip, 6, 4, rent, 5, 2"
@@ -73,7 +82,7 @@ test "a hidden thread can be collapsed, and stays so" {
   expect inbox.set_expanded("trip", false)
   inbox.put(7, "trip", Message { sent: 12, is_unread: true })
   expect rows(inbox) == "rent, 2, trip, lunch, 1"
-  expect inbox.nearest_row(:item(7)) == 2
+  expect inbox.match_count() == 3 and inbox.nearest_row(:item(7)) == 2
   _ = inbox.remove(7)
   inbox.clear_filter()
   expect rows(inbox) == "trip, lunch, 1, 3, rent, 5, 2"
@@ -96,6 +105,7 @@ test "a collapsed thread comes back collapsed, and a failed edit changes nothing
   expect rows(inbox) == "lunch, 1"
   mark(edit inbox, 5, unread: true)
   expect rows(inbox) == "rent, lunch, 1" and inbox.is_expanded("rent") == false
+  expect inbox.placing_summary("rent") == 15
 }
 
 test "ties and moves work under a filter" {
@@ -118,6 +128,7 @@ test "a filter can carry a value, and be replaced by one that nothing matches" {
   expect inbox.remove(4) == Message { sent: 40 }
   inbox.clear_filter()
   expect rows(inbox) == "lunch, 1, 3, rent, 5, 2, trip, 6" and not inbox.has_filter()
+  expect inbox.match_count() == 5 and inbox.shown_group_count() == 3
 }
 
 test "a filter outlasts every item" {
