@@ -1,6 +1,6 @@
-// Compares the collection with a plain list of items, which is regrouped and sorted from scratch
-// after every step.
-import groups { Groups, Rank, Ranking, RowKey }
+// Compares the collection with a plain list of items, which is filtered, regrouped and sorted from
+// scratch after every step.
+import groups { FilterScope, Groups, Rank, Ranking, RowKey }
 import random
 
 // With so few values, generated steps often name the same item, and ranks often tie.
@@ -22,6 +22,21 @@ fn Card.apply(edit self, change: Edit) {
   }
 }
 
+// Between them, these notice each kind of edit, even one that changes no rank or summary.
+type Query = flagged | score_from(Score) | score_of(Score) | odd_note | nothing
+
+fn is_match(card: Card, query: Query) -> Bool {
+  match query {
+    :flagged => card.is_flagged
+    :score_from(lowest) => card.score >= lowest
+    :score_of(score) => card.score == score
+    :odd_note => card.note % 2 == 1
+    :nothing => false
+  }
+}
+
+data Search { query: Query, scope: FilterScope }
+
 data Refused {}
 
 type Step =
@@ -33,6 +48,7 @@ type Step =
   | failed_update(ItemKey)
   | move(ItemKey, GroupKey)
   | set_expanded(GroupKey, Bool)
+  | filter(Search?)
 
 // A summary has a Digest for each member, so it shows any that's stale, missing or out of order.
 data Digest { score: Int, is_flagged: Bool }
@@ -131,6 +147,7 @@ data Model<K: Key + Ordered + Copy + Owned> {
   records: List<Record<K>> = [],
   // What each group was last set to, since it appeared.
   expanded: Map<K, Bool> = Map(),
+  search: Search? = none,
 }
 
 fn Model.is_expanded(self, group: K) -> Bool { @expanded.get(group) else @starts_expanded }
@@ -156,6 +173,30 @@ fn Model.group_keys(self) -> List<K> {
   })
 }
 
+fn Model.matches(self) -> List<Record<K>> {
+  search = @search else return @records
+  @records.filter(record => is_match(record.card, search.query))
+}
+
+// A model of just the items that the filter keeps.
+fn Model.filtered(self) -> Model<K> {
+  matches = @matches()
+  records = if @search?.scope == :whole_groups {
+    @records.filter(record => matches.any(other => other.group == record.group))
+  } else {
+    matches
+  }
+
+  Model { ..self, records, search: none }
+}
+
+fn Model.summary(self, group: K) -> List<Digest>? {
+  members = @members(group)
+  if members.is_empty() { return none }
+  members.map(record => Digest { score: record.card.score, is_flagged: record.card.is_flagged })
+}
+
+// These ignore the filter.
 fn Model.rows(self) -> List<RowKey<K, K>> {
   var rows = List<RowKey<K, K>>()
   for group in @group_keys() {
@@ -216,7 +257,23 @@ fn Pair.set_expanded(edit self, group: K, is_expanded: Bool) {
   if exists { @model.expanded[group] = is_expanded }
 }
 
+fn Pair.filter(edit self, search: Search?) {
+  @model.search = search
+  if search is some(Search { query, scope }) {
+    @real.set_filter(is_match(_, query), scope)
+  } else {
+    @real.clear_filter()
+  }
+}
+
 fn Pair.check(self) {
+  @check_contents()
+  @check_matches()
+  @check_rows()
+}
+
+// A filter changes none of these answers.
+fn Pair.check_contents(self) {
   expect @real.item_count() == @model.records.size
   for record in @model.records {
     expect @real.get(record.key) == record.card and @real.group_of(record.key) == record.group
@@ -225,25 +282,38 @@ fn Pair.check(self) {
   group_keys = @model.group_keys()
   expect @real.group_keys() == group_keys and @real.group_count() == group_keys.size
   for group in group_keys {
-    members = @model.members(group)
     expect @real.is_expanded(group) == @model.is_expanded(group)
-    expect @real.member_keys(group) == members.map(record => record.key)
-    expect @real.summary(group) == members.map(record => Digest {
-      score: record.card.score,
-      is_flagged: record.card.is_flagged,
-    })
+    expect @real.member_keys(group) == @model.members(group).map(record => record.key)
+    expect @real.summary(group) == @model.summary(group)
   }
+}
 
-  rows = @model.rows()
+fn Pair.check_matches(self) {
+  matches = @model.matches()
+  shown = @model.filtered()
+  expect @real.has_filter() == (@model.search is not none)
+  expect @real.match_count() == matches.size
+  expect @real.shown_group_count() == shown.group_keys().size
+  for group in @model.group_keys() {
+    expect @real.match_count_in(group) == matches.count(record => record.group == group)
+    expect @real.placing_summary(group) == shown.summary(group)
+  }
+}
+
+fn Pair.check_rows(self) {
+  rows = @model.filtered().rows()
   expect @real.row_count() == rows.size and @real.keys_between(-1, rows.size + 1) == rows
   for row, key in rows {
     expect @real.key_at(row) == key and @real.row_of(key) == row and @real.nearest_row(key) == row
   }
 
   for record in @model.records {
-    if @model.is_expanded(record.group) { continue }
+    if rows.has(:item(record.key)) { continue }
+    header = rows.find(:group(record.group))
     expect @real.row_of(:item(record.key)) is none
-    expect @real.nearest_row(:item(record.key)) == rows.find(:group(record.group))
+    expect @real.nearest_row(:item(record.key)) == header
+    expect @real.row_of(:group(record.group)) == header
+    expect @real.nearest_row(:group(record.group)) == header
   }
 }
 
@@ -267,6 +337,7 @@ fn check_steps<K: Key + Ordered + Copy + Owned>(
       :failed_update(key) => pair.failed_update(name(key))
       :move(key, group) => pair.move(name(key), name(group))
       :set_expanded(group, is_expanded) => pair.set_expanded(name(group), is_expanded)
+      :filter(search) => pair.filter(search)
     }
 
     pair.check()
@@ -281,6 +352,17 @@ test "it matches regrouping and sorting from scratch" (
   check_steps(Pair<Int>.new(sort_by, starts_expanded), steps, n => n)
 }
 
+test "it matches under a filter that's set from the start" (
+  sort_by: SortBy,
+  starts_expanded: Bool,
+  search: Search,
+  steps: List<Step>,
+) {
+  var pair = Pair<Int>.new(sort_by, starts_expanded)
+  pair.filter(search)
+  check_steps(pair, steps, n => n)
+}
+
 // These aren't in order, and some differ only in case, in length or in how an accent is written.
 const names: List<Text> = ["ab", "", "a", "B", "9", "10", "\u{e9}", "e\u{301}"]
 
@@ -288,10 +370,11 @@ test "it matches with text keys too" (sort_by: SortBy, starts_expanded: Bool, st
   check_steps(Pair<Text>.new(sort_by, starts_expanded), steps, n => names[n])
 }
 
-// Generated lists are too short to build deep trees.
+// Generated lists are too short to build deep trees. The filter goes through `searches` in turn.
 fn check_long_run<K: Key + Ordered + Copy + Owned>(
   sort_by: SortBy,
   group_count: Int,
+  searches: [Search?],
   name: fn(Int) -> K,
 ) {
   var pair = Pair<K>.new(sort_by, starts_expanded: true), rng = random.new(1)
@@ -310,6 +393,7 @@ fn check_long_run<K: Key + Ordered + Copy + Owned>(
       else => pair.put(key, group, Card { score, is_flagged: turn % 3 == 0 })
     }
 
+    if turn % 200 == 0 { pair.filter(searches[turn / 200 % searches.size]) }
     if turn % 25 == 0 { pair.check() }
   }
 
@@ -318,9 +402,22 @@ fn check_long_run<K: Key + Ordered + Copy + Owned>(
 }
 
 test "it still matches after a long run, with a few large groups or many small ones" {
-  check_long_run(each(SortBy.all), each(3, 60), n => n)
+  check_long_run(each(SortBy.all), each(3, 60), [none], n => n)
 }
 
 test "it still matches after a long run with text keys" {
-  check_long_run(each(SortBy.most_urgent, SortBy.mixed), each(3, 60), n => "{n}")
+  check_long_run(each(SortBy.most_urgent, SortBy.mixed), each(3, 60), [none], n => "{n}")
+}
+
+test "it still matches after a long run in which filters come and go" {
+  scope = each(FilterScope.all)
+  searches: List<Search?> = [
+    Search { query: :score_of(3), scope },
+    Search { query: :flagged, scope },
+    Search { query: :score_from(3), scope },
+    none,
+    Search { query: :odd_note, scope },
+  ]
+
+  check_long_run(each(SortBy.flag_then_score, SortBy.mixed), each(3, 60), searches, n => n)
 }

@@ -1,6 +1,6 @@
 // Floats give ranks that can't be compared, and sums that aren't associative. Neither may lose an
 // item or leave a row behind.
-import groups { Groups, Rank, Ranking }
+import groups { FilterScope, Groups, Rank, Ranking }
 
 type HighestTotal {}
 
@@ -36,6 +36,31 @@ test "rows and keys agree, whatever the floats are" (picks: List<(u8, u8, u8)>) 
 
   for key in 0..12 { _ = totals.remove(key) }
   expect totals.row_count() == 0 and totals.group_count() == 0
+}
+
+// A NaN matches every limit.
+fn is_not_below(amount: F64, limit: F64) -> Bool { not (amount < limit) }
+
+test "rows and keys agree under a filter, whatever the floats are" (
+  scope: FilterScope,
+  picks: List<(u8, u8, u8, Bool)>,
+) {
+  amounts = [0.0, -0.0, 0.1, 1e308, -1e308, F64.infinity(), -F64.infinity(), 0.0 / 0.0]
+  var totals = Totals.new(HighestTotal {})
+  for (key, group, amount, is_new_limit) in picks {
+    if is_new_limit {
+      totals.set_filter(is_not_below(_, amounts[amount / 8 % 8]), scope)
+    }
+
+    totals.put(key % 12, group % 3, amounts[amount % 8])
+    for row, shown in totals.keys_between(0, totals.row_count()) {
+      expect totals.row_of(shown) == row
+      if shown is :group(header) { expect (totals.match_count_in(header) else 0) > 0 }
+    }
+  }
+
+  for key in 0..12 { _ = totals.remove(key) }
+  expect totals.row_count() == 0 and totals.match_count() == 0
 }
 
 test "equal groups may not tie on a sum of floats, but do follow the sums that they report" {
@@ -108,4 +133,25 @@ test "a summary has each current member once and in order, even if combine isn't
       expect summary.replace("(", "").replace(")", "") == amounts.map(n => "{n};").join("")
     }
   }
+}
+
+fn is_multiple(amount: Int, step: Int) -> Bool { amount % step == 0 }
+
+test "a filter leaves no trace, even on a summary that depends on the order of past edits" (
+  steps: List<(u8, (u8, u8)?, FilterScope?)>,
+) {
+  var plain = Groups<Int, Int, Bracketed>.new(Bracketed {}), filtered = copy plain
+  for (key, placed, scope) in steps {
+    if scope is some(chosen) { filtered.set_filter(is_multiple(_, 2 + key % 3), chosen) }
+    if placed is some((group, amount)) {
+      plain.put(key % 12, group % 2, amount)
+      filtered.put(key % 12, group % 2, amount)
+    } else {
+      expect filtered.remove(key % 12) == plain.remove(key % 12)
+    }
+  }
+
+  filtered.clear_filter()
+  expect filtered.keys_between(0, 99) == plain.keys_between(0, 99)
+  for group in 0..2 { expect filtered.summary(group) == plain.summary(group) }
 }
