@@ -50,9 +50,12 @@ internal fn Tree.of_sorted<T: Ordered + Copy + Owned, K, C>(
   combiner: C,
 ) -> Tree<T, K, C> {
   proved require fits(entries.sum(entry => entry.rows))
+  claim terminates
 
   if entries.is_empty() { return Tree.new() }
   middle = entries.size / 2
+
+  // allow(deep-input): each call gets at most half of the entries
   left = Tree.of_sorted(entries[..middle], combiner)
   right = Tree.of_sorted(entries[middle + 1..], combiner)
   Tree.joined(left, entries[middle], right, combiner)
