@@ -1,7 +1,9 @@
-// Times each call on a million items, in one huge group, in many small ones and in between.
+// Times each call on a million items, in one huge group, in many small ones and in between. With an
+// argument, `matching_members` or `whole_groups`, it does so under a filter that half of them
+// match.
 import random
 
-import groups { Groups, Rank, Ranking }
+import groups { FilterScope, Groups, Rank, Ranking }
 
 const item_count = 1_000_000
 
@@ -14,6 +16,8 @@ NewestFirst is Ranking {
   fn rank_item(self, sent: Int) -> Rank<Int> { :ascending(sent) }
 }
 
+fn is_even(sent: Int) -> Bool { sent % 2 == 0 }
+
 fn time_calls(name: Str, call: fn(Int)) {
   start = Clock.monotonic()
   for n in 0..item_count { call(n) }
@@ -21,10 +25,16 @@ fn time_calls(name: Str, call: fn(Int)) {
   Console.print("  {name}: {nanoseconds} ns")
 }
 
-fn run(group_count: Int) {
+fn run(group_count: Int, scope: FilterScope?) {
   Console.print("{group_count.with_noun("group", "groups")}")
   var inbox = Groups<Int, Int, NewestFirst>.new(NewestFirst {}), rng = random.new(1)
   time_calls("put", key => inbox.put(key, rng.below(group_count), key))
+  if scope is some(chosen) {
+    start = Clock.monotonic()
+    inbox.set_filter(is_even, chosen)
+    Console.print("  set_filter: {(Clock.monotonic() - start).ms()} ms")
+  }
+
   time_calls("update", _ => {
     _ = inbox.update(rng.below(item_count), sent => sent = rng.below(item_count))
   })
@@ -45,5 +55,6 @@ fn run(group_count: Int) {
 }
 
 fn main() {
-  for group_count in [1, 1000, item_count] { run(group_count) }
+  scope = Env.args().first().map(name => FilterScope.from_name(name) else panic("no such scope"))
+  for group_count in [1, 1000, item_count] { run(group_count, scope) }
 }

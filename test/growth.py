@@ -1,5 +1,5 @@
 #!/usr/bin/env python3
-"""Edits and row lookups take logarithmic time.
+"""Edits and lookups take logarithmic time under any filter, and setting one is like a sort.
 
 This counts each call's work with `stet eval --cost`, which doesn't depend on how busy the machine
 is, on a small collection and on one that's 64 times as large.
@@ -7,6 +7,7 @@ is, on a small collection and on one that's 64 times as large.
 import json
 import subprocess
 import sys
+from itertools import product
 
 SMALL, LARGE = 2500, 2500 * 64
 
@@ -20,6 +21,13 @@ SHAPES = {
     "groups of one": "size",
 }
 
+# Half of the items match.
+FILTERS = {
+    "no filter": "inbox.clear_filter()",
+    "matching members": "inbox.set_filter(is_even, :matching_members)",
+    "whole groups": "inbox.set_filter(is_even, :whole_groups)",
+}
+
 # Each is run for 32 keys, from the first to the last. `group` is the key's group.
 CALLS = {
     "put a new item": "inbox.put(size + n, group, key)",
@@ -27,6 +35,9 @@ CALLS = {
     "put over an item": "inbox.put(key, group, size - key)",
     "update": "_ = inbox.update(key, sent => sent = size - sent)",
     "update to the same rank": "_ = inbox.update(key, sent => sent = key)",
+    "update to match or not, and back": (
+        "for _ in 0..2 { _ = inbox.update(key, sent => sent ^= 1) }"
+    ),
     "move": "_ = inbox.move(key, group + 1)",
     "remove": "_ = inbox.remove(key)",
     "set_expanded": "_ = inbox.set_expanded(group, false); _ = inbox.set_expanded(group, true)",
@@ -46,6 +57,10 @@ CALLS = {
         "_ = (inbox.get(key), inbox.group_of(key), inbox.summary(group), inbox.is_expanded(group),"
         " inbox.item_count(), inbox.group_count(), inbox.row_count())"
     ),
+    "the lookups about a filter": (
+        "_ = (inbox.has_filter(), inbox.match_count(), inbox.match_count_in(group),"
+        " inbox.shown_group_count(), inbox.placing_summary(group))"
+    ),
 }
 
 # The items arrive in order, which is the worst case for a tree that isn't kept balanced.
@@ -56,30 +71,40 @@ FILLED = (
 )
 
 
-def work_of_calls(size, group_count):
-    """Returns the work of each of CALLS, without that of filling the collection."""
-    start = f"size = {size}; groups = {group_count}; var inbox = filled(size, groups)"
-    lines = [FILLED, start] + [
-        f"  for n in 0..32 {{ key = (size - 1) * n / 31; group = key % groups; {call} }}"
-        for call in CALLS.values()
-    ]
+def work_of(size, group_count, setup, statements):
+    """Returns the work of each statement, without that of filling and setting up the collection."""
+    start = f"size = {size}; groups = {group_count}; var inbox = filled(size, groups); {setup}"
+    lines = [FILLED, start] + [f"  {statement}" for statement in statements]
 
     command = ["stet", "eval", "bench/main.stet", "--cost", "--json", "--for", "5m"]
     run = subprocess.run(command, input="\n".join(lines), text=True, capture_output=True)
     cases = [case for line in json.loads(run.stdout)["lines"] for case in line["cases"]]
-    if [case["ending"] for case in cases] != ["finished"] * (1 + len(CALLS)):
+    if [case["ending"] for case in cases] != ["finished"] * (1 + len(statements)):
         sys.exit(f"not every call finished:\n{run.stdout}{run.stderr}")
 
     filling, *calls = [case["work"] for case in cases]
     return [work - filling for work in calls]
 
 
+# Each has a name, a statement, and the most that its work may grow.
+CHECKS = [
+    (
+        name,
+        f"for n in 0..32 {{ key = (size - 1) * n / 31; group = key % groups; {call} }}",
+        MOST_GROWTH,
+    )
+    for name, call in CALLS.items()
+] + [(f"change to {name}", call, LARGE / SMALL * MOST_GROWTH) for name, call in FILTERS.items()]
+
+statements = [statement for _, statement, _ in CHECKS]
 is_too_slow = False
-for shape, group_count in SHAPES.items():
-    small_work, large_work = work_of_calls(SMALL, group_count), work_of_calls(LARGE, group_count)
-    for name, small, large in zip(CALLS, small_work, large_work):
-        is_ok = 0 < large <= small * MOST_GROWTH
+for (shape, group_count), (filter_name, setup) in product(SHAPES.items(), FILTERS.items()):
+    small_work = work_of(SMALL, group_count, setup, statements)
+    large_work = work_of(LARGE, group_count, setup, statements)
+    for (name, _, most_growth), small, large in zip(CHECKS, small_work, large_work):
+        is_ok = 0 < large <= small * most_growth
         is_too_slow |= not is_ok
-        print(f"{'ok' if is_ok else 'TOO SLOW'}: {name}, in {shape}: {small} to {large} units")
+        verdict = "ok" if is_ok else "TOO SLOW"
+        print(f"{verdict}: {name}, in {shape} with {filter_name}: {small} to {large} units")
 
 sys.exit(1 if is_too_slow else 0)
