@@ -1,5 +1,5 @@
 # groups
-A Stet package for a keyed collection of groups that are ordered by a summary of their members, such as threads by their newest message. As items are added, edited, moved or removed, it refreshes the summary and repositions the group. Each group has a header row, followed by its members if it's expanded, and you can find the row for a key or the key at a row.
+A Stet package for a keyed collection of groups that are ordered by a summary of their members, such as threads by their newest message. As items are added, edited, moved or removed, it refreshes the summary and repositions the group. Each group has a header row, followed by its members if it's expanded, and you can find the row for a key or the key at a row. The rows can be filtered, as for "unread only" or a search box.
 
 ## Using it
 Add it to your program with `stet add DIR local/groups`, where DIR is this folder. Then write a `Ranking`, which says how to summarize and sort.
@@ -59,10 +59,61 @@ demo/main.stet is a whole program, a task board. Run it with `stet run demo/main
 | `item_count()`, `group_count()`, `row_count()` | Count items, groups or visible rows. |
 | `key_at(row)` | Returns `:group(key)` or `:item(key)`. Rows count from 0. |
 | `keys_between(start, end)` | Returns the keys of the rows in `start..end` that exist, for a scrolling list. |
-| `row_of(:group(key))`, `row_of(:item(key))` | Returns a row, or none for an item in a collapsed group. |
-| `nearest_row(…)` | The same, but gives a hidden item its header's row. |
+| `row_of(:group(key))`, `row_of(:item(key))` | Returns a row, or none for an item in a collapsed group, or for what a filter hides. |
+| `nearest_row(…)` | The same, but gives a hidden item its header's row, if that's shown. |
 
 A lookup of something that doesn't exist returns none. Edits and row lookups take logarithmic time, however large a group is, as long as its summary doesn't grow with it. `update` and `move` also copy the item, so keep a large body in a `Frozen`. With a million items, bench/main.stet measured an average of under 10 µs for each, and about 200 MB in all.
+
+## Filtering
+A filter is a test of one item, and a scope. Either scope hides each group that has no matching member, header and all.
+
+| Scope | A group with a match shows | It's placed by the summary of |
+|-|-|-|
+| `:matching_members` | Just its matching members | Those members |
+| `:whole_groups` | All its members | All its members |
+
+This goes on from the example above.
+
+```stet
+fn has_word(message: Message, word: Str) -> Bool { message.text.contains(word) }
+
+test "a search shows the messages that it finds, or their whole threads" {
+  var inbox = Groups<Int, Text, NewestFirst>.new(NewestFirst {})
+  inbox.put(1, "lunch", Message { sent: 10, text: "Noon on Friday?" })
+  inbox.put(2, "rent", Message { sent: 20, text: "It's due on Friday." })
+  inbox.put(3, "lunch", Message { sent: 30, text: "Yes!" })
+  inbox.put(4, "trip", Message { sent: 40, text: "I've packed." })
+
+  // The _ stands for each message. Lunch is placed by the one that was found, so it's below rent.
+  inbox.set_filter(has_word(_, "Friday"), :matching_members)
+  expect inbox.keys_between(0, 9) == [:group("rent"), :item(2), :group("lunch"), :item(1)]
+  expect "{inbox.match_count()} of {inbox.item_count()}" == "2 of 4"
+
+  // Now lunch shows its reply too, and is placed by that.
+  inbox.set_filter(has_word(_, "Friday"), :whole_groups)
+  expect inbox.keys_between(0, 9) == [:group("lunch"), :item(1), :item(3), :group("rent"), :item(2)]
+
+  // What's hidden can still be edited.
+  expect inbox.set_expanded("trip", false)
+  inbox.clear_filter()
+  expect inbox.keys_between(0, 2) == [:group("trip"), :group("lunch")]
+}
+```
+
+- **The test is a named function,** since a closure can't be stored. Give it values as the example gives the word. They're copied, so set the filter again when they change.
+- **Only the rows follow the filter:** `row_count`, `key_at`, `keys_between`, `row_of` and `nearest_row`. The other calls above still see every item and group.
+- **A filter never expands or collapses a group.** A collapsed group with a match shows just its header.
+
+| Call | What it does |
+|-|-|
+| `set_filter(is_match, scope)` | Sets a filter, in place of any other. |
+| `clear_filter()`, `has_filter()` | Clear the filter, or say whether there is one. |
+| `match_count()` | Counts the matching items, even in collapsed groups. With no filter, every item matches. |
+| `match_count_in(group)` | The same for one group, which is 0 if it's hidden, and none if it doesn't exist. |
+| `shown_group_count()` | Counts the groups that have a header. |
+| `placing_summary(group)` | Returns the summary that places a shown group, or none for any other. |
+
+Setting a filter tests every item, and grows like a sort. Edits and lookups stay logarithmic, even if an edit makes a huge group appear. With a million items of which half matched, bench/main.stet measured 0.1 to 0.8 s to set one, with more for more groups, about 10 µs or less for an edit, and 80 MB more. A collection with no filter keeps nothing extra for its items or groups.
 
 ## What's proved
 Generic code is proved for particular types, and not for yours. proved.stet has three collections, and each is proved for any contents and any arguments:

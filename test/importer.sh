@@ -30,6 +30,8 @@ BestSelling is Ranking {
   fn rank_item(self, amount: F64) -> Rank<F64> { :ascending(amount) }
 }
 
+fn is_above(amount: F64, limit: F64) -> Bool { amount > limit }
+
 fn main() {
   var shops = Groups<Int, Text, BestSelling>.new(BestSelling {})
   for key in 0..4 { shops.put(key, "north", 1.5) }
@@ -39,6 +41,8 @@ fn main() {
   _ = shops.set_expanded("south", false)
   Console.print("{shops.group_keys().join(" ")} {shops.member_keys("north")}")
   Console.print("{shops.keys_between(0, 9).size} {shops.row_of(:item(3)) else -1}")
+  shops.set_filter(is_above(_, 5.0), :whole_groups)
+  Console.print("{shops.match_count()} {shops.row_count()}")
 }
 END
 
@@ -51,4 +55,5 @@ fi
 
 stet release
 test "$(out/main)" = "south north [0, 3]
-4 3"
+4 3
+1 1"
