@@ -21,6 +21,11 @@ fn Filter.new(
   groups: Map<G, Group<K, R>>,
   rules: Rules<R>,
 ) -> Filter<K, G, R> {
+  proved require are_grouped(items, groups, rules)
+
+  claim result.follows(items, groups, rules)
+  claim identical(result.is_match, old is_match) and result.scope == scope
+
   var filter = Filter<K, G, R> {
     is_match,
     scope,
@@ -29,7 +34,25 @@ fn Filter.new(
     outline: Tree.new(),
   }
 
-  for key, group in groups { filter.add_group(key, group, items, rules) }
+  for key, group in groups {
+    invariant identical(filter.is_match, old is_match) and filter.scope == scope
+    invariant filter.is_sound(rules)
+    invariant filter.match_count + _rest.entry_list().sum(g => g.value.members.rows()) <= items.size
+    invariant filter.outline.rows()
+        + _rest.entry_list().sum(g => g.value.members.rows())
+        + _rest.size()
+      <= items.size + groups.size
+    invariant every other: G {
+      if groups.has(other) and not _rest.has(other) {
+        filter.follows_group(other, groups.get(other), items, rules)
+      } else {
+        not filter.matches.has(other) and filter.outline.get(other) is none
+      }
+    }
+
+    filter.add_group(key, group, items, rules)
+  }
+
   filter
 }
 
@@ -41,20 +64,40 @@ fn Filter.add_group(
   items: Map<K, Member<G, R.Item>>,
   rules: Rules<R>,
 ) {
+  proved require @is_sound(rules) and not @matches.has(key) and @outline.get(key) is none
+  proved require group.lists(key, items, rules)
+  proved require fits(@match_count + group.members.rows())
+    and fits(@outline.rows() + 1 + group.members.rows())
+
+  claim @is_sound(rules) and @keeps_groups_of(old self, except: key)
+  claim @follows_group(key, group, items, rules)
+  claim @match_count <= old @match_count + group.members.rows()
+  claim @outline.rows() <= old @outline.rows() + 1 + group.members.rows()
+
   var entries = List<Entry<R.ItemRank, K, R.Summary>>()
-  for member in group.members.keys() {
+  proof keys_are_listed(group.members)
+  for at, member in group.members.keys() {
+    invariant identical(entries[..], @matching_entries(group.members.entries()[..at], items))
+
     item = items[member].item
     if @is_match(item) { entries.push(member_entry(member, item, rules.ranking)) }
   }
 
   if entries.is_empty() { return }
   @matches[key] = Tree.of_sorted(entries, rules)
+  proof matches_are_indexed(self, key, group, items, rules)
   @match_count += entries.size
   @reposition(key, group, none, rules.ranking)
 }
 
 // Indexes an item if it matches. Its group then has to be repositioned.
 fn Filter.add(edit self, key: K, group: G, item: R.Item, rules: Rules<R>) {
+  proved require @has_sound_index(rules) and @entry(group, key) is none and fits(@match_count + 1)
+
+  claim @has_sound_index(rules) and @keeps_index_of(old self, group, except: key)
+  claim identical(@entry(group, key), @entry_for(key, item, rules))
+  claim (@matches.get(group)?.rows() else 0) <= @match_count <= old @match_count + 1
+
   if not @is_match(item) { return }
   @matches.get_or_insert(group, Tree.new()).insert(member_entry(key, item, rules.ranking), rules)
   @match_count += 1
@@ -62,8 +105,16 @@ fn Filter.add(edit self, key: K, group: G, item: R.Item, rules: Rules<R>) {
 
 // Undoes `add`. The test is run again, which is sound since a stored function has no effects.
 fn Filter.remove(edit self, key: K, group: G, item: R.Item, rules: Rules<R>) {
+  proved require @has_sound_index(rules)
+  proved require identical(@entry(group, key), @entry_for(key, item, rules))
+
+  claim @has_sound_index(rules) and @keeps_index_of(old self, group, except: key)
+  claim @entry(group, key) is none
+  claim (@matches.get(group)?.rows() else 0) <= @match_count <= old @match_count
+
   if not @is_match(item) { return }
   edit matching = @matches.get(group) else panic("a matching item is indexed")
+  proof key_is_found(matching, key)
   matching.remove(member_place(key, item, rules.ranking), rules)
   if matching.rows() == 0 { _ = @matches.swap_remove(group) }
   @match_count -= 1
@@ -77,6 +128,15 @@ fn Filter.reposition(
   before: Entry<R.GroupRank, G, ()>?,
   ranking: R,
 ) {
+  proved require @outline.is_valid(NoSummary {}) and @outline.get(key) == before
+  proved require fits(@outline.rows() + 1 + (@shown_members(key, group)?.rows() else 0))
+
+  claim @outline.is_valid(NoSummary {}) and @outline.keeps_entries_of(old @outline, except: key)
+  claim if (@shown_members(key, group)?.rows() else 1) > 0 { @outlines(key, group, ranking) }
+  claim if not @matches.has(key) { @outlines(key, none, ranking) }
+  claim every rules: Rules<R> { @has_sound_index(rules) == (old self).has_sound_index(rules) }
+  claim @outline.rows() <= old @outline.rows() + 1 + (@shown_members(key, group)?.rows() else 0)
+
   reposition(edit @outline, before, @outline_entry(key, group, ranking))
 }
 
@@ -97,6 +157,11 @@ fn Filter.outline_entry(
   group: Group<K, R>,
   ranking: R,
 ) -> Entry<R.GroupRank, G, ()>? {
+  proved require fits(1 + (@shown_members(key, group)?.rows() else 0))
+  claim if @outlines(key, group, ranking) or @outlines(key, none, ranking) {
+    result == @outline.get(key)
+  }
+
   group_entry(key, try @shown_members(key, group), group.is_expanded, ranking)
 }
 

@@ -8,7 +8,7 @@ import ./tree {
   Combiner, Entry, Tree, entry_is_found, fits, key_is_found, keys_are_listed, place_is_found,
 }
 
-part filter, proofs/groups
+part filter, proofs/filter, proofs/groups
 
 // What a group or an item is sorted by: `:ascending(value)`, `:descending(value)` or `:last`.
 pub type Rank<T> = order.Rank<T>
@@ -64,16 +64,20 @@ pub type Groups<K: Key + Ordered + Copy + Owned, G: Key + Ordered + Copy + Owned
   // The outline has just the groups that exist, in order, with their current places and sizes.
   claim @outline.is_valid(NoSummary {})
   claim every key, group in @groups {
-    @outline.get(key) is some(entry) and group.is_outlined_by(entry, key, @rules.ranking)
+    @outline.get(key) is some(entry)
+      and spans_group(entry, key, group.members, group.is_expanded, @rules.ranking)
   }
   claim every key: G { @groups.has(key) or @outline.get(key) is none }
   // Each item and each visible row is counted once, so no count can overflow.
   claim @groups.values().sum(group => group.members.rows()) == @items.size
   claim @groups.values().sum(group => group.shown_rows()) == @outline.rows()
+  // A filter has just the items that match, and the groups that they're in.
+  claim if @filter is some(filter) { filter.follows(@items, @groups, @rules) }
   // Its settings never change.
   claim every method {
     identical(@rules, old @rules) and @starts_expanded == old @starts_expanded
   }
+  claim every method except [set_filter, clear_filter] { @keeps_filter_of(old self) }
 
 type Member<G: Owned, Item: Owned> { group: G, item: Item }
 
@@ -101,8 +105,12 @@ NoSummary is Combiner {
 
 // `starts_expanded` says whether a group shows its members when it first appears.
 pub fn Groups.new(take ranking: R, starts_expanded: Bool = true) -> Groups<K, G, R> {
-  claim result.item_count() == 0
+  claim result.item_count() == 0 and not result.has_filter()
   claim identical(result.rules.ranking, old ranking) and result.starts_expanded == starts_expanded
+
+  // A proof knows what a filter's test does from the functions that the program stores. With this
+  // one, a program that never filters can still prove its own claims about rows.
+  _ = matches_everything<R.Item>(_)
 
   Groups {
     rules: Rules { ranking },
@@ -113,6 +121,8 @@ pub fn Groups.new(take ranking: R, starts_expanded: Bool = true) -> Groups<K, G,
     filter: none,
   }
 }
+
+fn matches_everything<T>(_item: T) -> Bool { true }
 
 pub fn Groups.item_count(self) -> Size { @items.size }
 
@@ -164,28 +174,53 @@ pub fn Groups.is_expanded(self, group: G) -> Bool? { @groups.get(group)?.is_expa
 // Makes the rows follow a test of each item, in place of any earlier filter. The test is a named
 // function, which may carry values, as in `has_word(_, word)`.
 pub fn Groups.set_filter(edit self, take is_match: fn(R.Item) -> Bool, scope: FilterScope) {
+  claim @keeps_contents_of(old self)
+  claim identical(@filter?.is_match, some(old is_match)) and @filter?.scope == scope
+
   @filter = Filter.new(is_match, scope, @items, @groups, @rules)
 }
 
-pub fn Groups.clear_filter(edit self) { @filter = none }
+pub fn Groups.clear_filter(edit self) {
+  claim @keeps_contents_of(old self) and not @has_filter()
+
+  @filter = none
+}
 
 pub fn Groups.has_filter(self) -> Bool { @filter is not none }
 
 // Counts the items that match, even in collapsed groups. With no filter, every item matches.
-pub fn Groups.match_count(self) -> Size { @filter?.match_count else @items.size }
+pub fn Groups.match_count(self) -> Size {
+  claim result == @matching_groups().size by { matches_are_counted(self) }
+
+  @filter?.match_count else @items.size
+}
 
 // Counts a group's members that match, or returns none if there's no such group.
 pub fn Groups.match_count_in(self, group: G) -> Size? {
+  claim (result is not none) == @groups.has(group)
+  claim if result is some(count) { count == @matching_groups().count(other => other == group) } by {
+    group_matches_are_counted(self, group)
+  }
+
   found = try @groups.get(group)
   filter = @filter else return found.members.rows()
   filter.matches.get(group)?.rows() else 0
 }
 
 // Counts the groups that have a header.
-pub fn Groups.shown_group_count(self) -> Size { @filter?.matches.size else @groups.size }
+pub fn Groups.shown_group_count(self) -> Size {
+  claim result == @shown_groups().size by { headers_are_counted(self) }
+
+  @filter?.matches.size else @groups.size
+}
 
 // Returns the summary that places a group among the rows, or none if the group isn't shown.
 pub fn Groups.placing_summary(self, group: G) -> read R.Summary? {
+  claim (result is not none) == @has_match(group) by { shown_group_is_sound(self, group) }
+  claim if result is not none and @filter?.scope != :matching_members {
+    identical(result, @summary(group))
+  }
+
   (try @shown_members(group, try @groups.get(group))).summary()
 }
 
@@ -201,8 +236,9 @@ fn Groups.shown_members(self, key: G, group: Group<K, R>) -> read Members<K, R>?
 }
 
 pub fn Groups.row_count(self) -> Size {
-  claim result == @view().size by { sections_add_up(self, @outline.entries().size) }
+  claim result == @view().size by { sections_add_up(self, @shown_outline().entries().size) }
 
+  proof filter_is_small(self)
   @shown_outline().rows()
 }
 
@@ -214,13 +250,15 @@ pub fn Groups.key_at(self, row: Int) -> RowKey<K, G>? {
   }
 
   if not 0 <= row < @row_count() { return none }
+  proof filter_is_small(self)
   (group, offset) = @shown_outline().key_at(row)
-  proof entry_is_found(@outline, @outline.index_at(row))
+  proof entry_is_found(@shown_outline(), @shown_outline().index_at(row))
+  proof shown_group_is_sound(self, group)
   if offset == 0 { return :group(group) }
   members = @shown_members(group, @groups[group]) else panic("a group that has rows is shown")
   (key, _) = members.key_at(offset - 1)
   proof members_have_one_row(self, group)
-  proof entry_is_found(@groups[group].members, offset - 1)
+  proof entry_is_found(members, offset - 1)
   :item(key)
 }
 
@@ -255,7 +293,7 @@ pub fn Groups.row_of(self, key: RowKey<K, G>) -> Size? {
 // Like `row_of`, but gives an item that's collapsed or filtered out the row of its group's header,
 // if that's shown, which is where a selection should go.
 pub fn Groups.nearest_row(self, key: RowKey<K, G>) -> Size? {
-  claim if key is :item(item) and @group_of(item) is some(group) and @is_expanded(group) == false {
+  claim if key is :item(item) and @group_of(item) is some(group) and not @is_visible(key) {
     result == @expected_row(:group(group))
   } else {
     result == @expected_row(key)
@@ -268,14 +306,15 @@ pub fn Groups.nearest_row(self, key: RowKey<K, G>) -> Size? {
 }
 
 fn Groups.header_row(self, group: G) -> Size? {
-  claim result == @expected_row(:group(group)) by { key_is_found(@outline, group) }
+  claim result == @expected_row(:group(group)) and (result is not none) == @has_match(group)
 
+  proof shown_group_is_sound(self, group)
+  proof key_is_found(@shown_outline(), group)
   found = try @groups.get(group)
-  proof counts_are_small(self)
   members = try @shown_members(group, found)
   entry =
     group_entry(group, members, found.is_expanded, @rules.ranking) else panic("no group is empty")
-  proof place_is_found(@outline, entry.place)
+  proof place_is_found(@shown_outline(), entry.place)
   @shown_outline().rows_before(entry.place)
 }
 
@@ -285,12 +324,14 @@ fn Groups.item_row(self, key: K) -> Size? {
   member = try @items.get(key)
   group = @groups[member.group]
   if not group.is_expanded { return none }
+  proof shown_group_is_sound(self, member.group)
+  proof item_is_found(self, key)
   if @filter is some(filter) and filter.leaves_out(member.item) { return none }
   members = try @shown_members(member.group, group)
   header = @header_row(member.group) else panic("a group that's shown has a header")
   proof members_have_one_row(self, member.group)
-  proof key_is_found(group.members, key)
   proof counts_are_small(self)
+  proof filter_is_small(self)
   header + 1 + members.rows_before(member_place(key, member.item, @rules.ranking))
 }
 
@@ -303,6 +344,9 @@ pub fn Groups.put(edit self, key: K, group: G, take item: R.Item) {
   if @group_of(key) is some(current) and current != group { _ = @remove(key) }
 
   proof counts_are_small(self)
+  proof filter_is_small(self)
+  proof group_is_followed(self, group)
+  spec start = self
   spec other_rows = @outline.rows() - (@groups.get(group)?.shown_rows() else 0)
   edit target =
     @groups.get_or_insert(group, Group { members: Tree.new(), is_expanded: @starts_expanded })
@@ -321,10 +365,13 @@ pub fn Groups.put(edit self, key: K, group: G, take item: R.Item) {
   if edit @filter is some(filter) {
     if @items.get(key) is some(replaced) { filter.remove(key, group, replaced.item, @rules) }
     filter.add(key, group, item, @rules)
+    prove filter.outline.rows() + filter.match_count + count < 1 << 40
     filter.reposition(group, target, shown_before, @rules.ranking)
   }
 
   @items[key] = Member { group, item }
+  proof put_is_indexed(start, @filter, @items, key)
+  proof edit_is_followed(start, @filter, @items, @groups, group)
 }
 
 // Edits an item, or returns false if there's no such item. `change` is given a copy, so if it fails
@@ -376,20 +423,31 @@ pub fn Groups.remove(edit self, key: K) -> R.Item? {
   claim @keeps_items_of(old self, except: key) and @keeps_expansion_of(old self, except: none)
 
   proof counts_are_small(self)
+  proof filter_is_small(self)
   Member { group, item } = take try @items.swap_remove(key)
+  proof group_is_followed(old self, group)
   edit source = @groups.get(group) else panic("an item's group exists")
   before = source.outline_entry(group, @rules.ranking)
   shown_before = @filter?.outline_entry(group, source, @rules.ranking)
   proof key_is_found(source.members, key)
+  spec count = source.members.rows() - 1
   source.members.remove(member_place(key, item, @rules.ranking), @rules)
+  prove source.members.rows() == count  // The group has shrunk by just this item.
   if edit @filter is some(filter) {
     filter.remove(key, group, item, @rules)
+    proof index_has_matches(filter, group, @items, @rules)
+    prove filter.outline.rows() + filter.match_count + count < 1 << 40
     filter.reposition(group, source, shown_before, @rules.ranking)
   }
 
   after = source.outline_entry(group, @rules.ranking)
+  prove if after is none {
+    every _, member in @items { member.group != group }
+  }
+
   if after is none { _ = @groups.swap_remove(group) }
   reposition(edit @outline, before, after)
+  proof edit_is_followed(old self, @filter, @items, @groups, group)
   item
 }
 
@@ -400,6 +458,8 @@ pub fn Groups.set_expanded(edit self, group: G, is_expanded: Bool) -> Bool {
   claim @keeps_items_of(old self, except: none) and @keeps_expansion_of(old self, except: group)
 
   proof counts_are_small(self)
+  proof filter_is_small(self)
+  proof group_is_followed(self, group)
   edit target = @groups.get(group) else return false
   before = target.outline_entry(group, @rules.ranking)
   shown_before = @filter?.outline_entry(group, target, @rules.ranking)
@@ -409,6 +469,7 @@ pub fn Groups.set_expanded(edit self, group: G, is_expanded: Bool) -> Bool {
     filter.reposition(group, target, shown_before, @rules.ranking)
   }
 
+  proof edit_is_followed(old self, @filter, @items, @groups, group)
   true
 }
 

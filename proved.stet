@@ -1,9 +1,9 @@
 // This file is only here for its proofs, and the package's users can't import it. Generic code is
 // proved for the types that it's used with, so each of its parts makes every call on one kind
 // of collection.
-import ./groups { Groups, Rank, Ranking, RowKey }
+import ./groups { FilterScope, Groups, Rank, Ranking, RowKey }
 
-part proofs/any_ranking, proofs/board, proofs/inbox
+part proofs/any_ranking, proofs/board, proofs/inbox, proofs/no_trace
 
 pub data Refused {}
 
@@ -15,7 +15,10 @@ pub type Call<K: Owned, G: Owned, R: Ranking> =
   | move(K, G)
   | remove(K)
   | set_expanded(G, Bool)
+  | set_filter(fn(R.Item) -> Bool, FilterScope)
+  | clear_filter
   | count
+  | count_matches(G)
   | describe_item(K)
   | describe_group(G)
   | group_keys
@@ -40,9 +43,14 @@ fn make_call<K: Key + Ordered + Copy + Owned, G: Key + Ordered + Copy + Owned, R
     :move(key, group) => _ = all.move(key, group)
     :remove(key) => _ = all.remove(key)
     :set_expanded(group, is_expanded) => _ = all.set_expanded(group, is_expanded)
+    :set_filter(is_match, scope) => all.set_filter(is_match, scope)
+    :clear_filter => all.clear_filter()
+    :count_matches(group) =>
+      _ = (all.has_filter(), all.match_count(), all.match_count_in(group), all.shown_group_count())
     :count => _ = (all.item_count(), all.group_count(), all.row_count())
     :describe_item(key) => _ = (all.get(key), all.group_of(key))
-    :describe_group(group) => _ = (all.summary(group), all.is_expanded(group))
+    :describe_group(group) =>
+      _ = (all.summary(group), all.is_expanded(group), all.placing_summary(group))
     :group_keys => _ = all.group_keys()
     :member_keys(group) => _ = all.member_keys(group)
     :key_at(row) => _ = all.key_at(row)
@@ -51,6 +59,9 @@ fn make_call<K: Key + Ordered + Copy + Owned, G: Key + Ordered + Copy + Owned, R
     :nearest_row(key) => _ = all.nearest_row(key)
   }
 }
+
+// Nothing is assumed about the set, so this stands for any filter's test.
+fn is_one_of<T: Key + Copy + Owned>(item: T, chosen: Set<T>) -> Bool { chosen.has(item) }
 
 // Makes an edit that replaces the item, and then fails if there's a refusal. It adds each item that
 // it's given to `given`, since the claims on `update` can't see what happens to its closure.

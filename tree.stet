@@ -50,6 +50,9 @@ internal fn Tree.of_sorted<T: Ordered + Copy + Owned, K, C>(
   combiner: C,
 ) -> Tree<T, K, C> {
   proved require fits(entries.sum(entry => entry.rows))
+
+  claim identical(result.entries(), entries) and result.is_sound(combiner)
+  claim result.height() == levels_for(entries.size)
   claim terminates
 
   if entries.is_empty() { return Tree.new() }
@@ -58,6 +61,7 @@ internal fn Tree.of_sorted<T: Ordered + Copy + Owned, K, C>(
   // allow(deep-input): each call gets at most half of the entries
   left = Tree.of_sorted(entries[..middle], combiner)
   right = Tree.of_sorted(entries[middle + 1..], combiner)
+  proof levels_grow_slowly(entries.size - middle - 1)
   Tree.joined(left, entries[middle], right, combiner)
 }
 

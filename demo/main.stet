@@ -26,6 +26,8 @@ fn urgency(days_left: Int?) -> Rank<Int> {
   if days_left is some(days) { :ascending(days) } else { :last }
 }
 
+fn is_due_within(task: Task, days: Int) -> Bool { task.days_left is some(left) and left <= days }
+
 // A task's key is its title, and a project's is its name.
 type Board = Groups<Text, Text, MostUrgentFirst>
 
@@ -71,4 +73,11 @@ fn main() {
   if board.row_of(:item("File the return")) is some(row) {
     Console.print("The return is now at row {row}.")
   }
+
+  board.put("Wash the car", "Weekend", Task { days_left: none })
+  board.set_filter(is_due_within(_, 3), :matching_members)
+  show(board, "Just the tasks that are due within 3 days:")
+
+  board.set_filter(is_due_within(_, 3), :whole_groups)
+  show(board, "Their whole projects:")
 }

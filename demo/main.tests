@@ -20,5 +20,12 @@ test "projects follow their most urgent task" {
     "  2 - Taxes (1 task)",
     "  3     File the return, due in 5 days",
     "The return is now at row 3.",
+    "Just the tasks that are due within 3 days:",
+    "  0 - Weekend (2 tasks)",
+    "  1     Plant bulbs, due in 2 days",
+    "Their whole projects:",
+    "  0 - Weekend (2 tasks)",
+    "  1     Plant bulbs, due in 2 days",
+    "  2     Wash the car",
   ]
 }

@@ -21,6 +21,9 @@ pub Tables is Ranking {
 
 pub type AnyGroups = Groups<Int, Int, Tables>
 
+// A proof about a stored function covers those that the program stores.
+pub fn item_test(chosen: Set<Int>) -> fn(Int) -> Bool { is_one_of(_, chosen) }
+
 // Every call returns, whatever the Ranking's answers are.
 pub fn call_any(edit all: AnyGroups, call: Call<Int, Int, Tables>) fails Refused {
   claim never panics except ["deep recursion"]
@@ -78,4 +81,17 @@ pub proof fn any_members_are_in_order(all: AnyGroups, group: Int, i: Int, j: Int
   claim all.item_rank(keys[i]) is some(upper)
     and all.item_rank(keys[j]) is some(lower)
     and is_above(upper, lower, keys[i] < keys[j])
+}
+
+pub fn any_filter_loses_nothing(all: AnyGroups, call: Call<Int, Int, Tables>) -> ProofOnly<Bool> {
+  claim result
+
+  filter_leaves_no_trace(all, call)
+}
+
+pub proof fn any_rows_follow_filter(all: AnyGroups, group: Int) {
+  claim all.shows_groups_in_order() and all.shows_members_in_order(group)
+
+  groups.shown_groups_are_in_order(all)
+  groups.shown_keys_are_in_order(all, group)
 }

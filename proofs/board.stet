@@ -28,6 +28,9 @@ fn urgency(due: Int?) -> Rank<Int> {
 
 pub type Board = Groups<Text, Text, MostUrgentFirst>
 
+// A proof about a stored function covers those that the program stores.
+pub fn task_test(chosen: Set<Task>) -> fn(Task) -> Bool { is_one_of(_, chosen) }
+
 // Every call returns, whatever is on the board.
 pub fn call_board(edit board: Board, call: Call<Text, Text, MostUrgentFirst>) fails Refused {
   claim never panics except ["deep recursion"]
@@ -96,4 +99,46 @@ pub proof fn most_urgent_task_is_first(board: Board, name: Text, i: Int, j: Int)
   claim board.get(titles[i]) is some(upper)
     and board.get(titles[j]) is some(lower)
     and (is_sooner(upper.due, lower.due) or (upper.due == lower.due and titles[i] < titles[j]))
+}
+
+pub fn board_filter_loses_nothing(
+  board: Board,
+  call: Call<Text, Text, MostUrgentFirst>,
+) -> ProofOnly<Bool> {
+  claim result
+
+  filter_leaves_no_trace(board, call)
+}
+
+pub proof fn board_rows_follow_filter(board: Board, group: Text) {
+  claim board.shows_groups_in_order() and board.shows_members_in_order(group)
+
+  groups.shown_groups_are_in_order(board)
+  groups.shown_keys_are_in_order(board, group)
+}
+
+// A shown project is placed by a task that it shows, or would if it were expanded, and none of
+// those is due sooner.
+pub proof fn project_is_placed_by_most_urgent_kept(board: Board, name: Text) {
+  claim if board.placing_summary(name) is some(project) {
+    (any title: Text {
+      board.is_kept(title) and is_due_at(board, name, title, project.due)
+    })
+      and every title: Text {
+        if board.is_kept(title)
+            and board.group_of(title) == name
+            and board.get(title) is some(task) {
+          not is_sooner(task.due, project.due)
+        }
+      }
+  }
+
+  groups.placing_summary_is_current(board, name)
+  groups.shown_keys_are_in_order(board, name)
+  titles = board.shown_keys(name)
+  parts = board.summaries_of(titles)
+  combined_is_soonest(board, parts)
+  prove every i, title in titles {
+    board.is_kept(title) and is_due_at(board, name, title, parts[i].due)
+  }
 }

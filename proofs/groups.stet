@@ -17,16 +17,17 @@ spec fn Group.lists<K, R, G: Key + Owned>(
   }
 }
 
-// The entry has the place that the group's summary gives it, and spans the rows that it shows.
-spec fn Group.is_outlined_by<K, R, G: Ordered + Copy + Owned>(
-  self,
+// The entry has the place that these members' summary gives a group, and spans its rows.
+spec fn spans_group<K: Ordered + Copy + Owned, R: Ranking, G: Ordered + Copy + Owned>(
   entry: Entry<R.GroupRank, G, ()>,
   key: G,
+  members: Members<K, R>,
+  is_expanded: Bool,
   ranking: R,
 ) -> Bool {
-  @members.summary() is some(summary)
+  members.summary() is some(summary)
     and entry.place == Place.new(ranking.rank_group(summary), key)
-    and entry.rows == @shown_rows()
+    and entry.rows == 1 + (if is_expanded { members.rows() } else { 0 })
 }
 
 spec fn Group.shown_rows(self) -> Int {
@@ -63,6 +64,13 @@ pub spec fn Groups.is_group_before(self, first: G, second: G) -> Bool {
       .is_before(Place.new(@rules.ranking.rank_group(b), second))
 }
 
+pub spec fn Groups.is_placed_before(self, first: G, second: G) -> Bool {
+  @placing_summary(first) is some(a)
+    and @placing_summary(second) is some(b)
+    and Place.new(@rules.ranking.rank_group(a), first)
+      .is_before(Place.new(@rules.ranking.rank_group(b), second))
+}
+
 pub spec fn Groups.is_item_before(self, first: K, second: K) -> Bool {
   @get(first) is some(a)
     and @get(second) is some(b)
@@ -70,36 +78,89 @@ pub spec fn Groups.is_item_before(self, first: K, second: K) -> Bool {
       .is_before(Place.new(@rules.ranking.rank_item(b), second))
 }
 
+// The filter's test and scope are as they were, or there's still no filter.
+pub spec fn Groups.keeps_filter_of(self, before: Groups<K, G, R>) -> Bool {
+  identical(@filter?.is_match, before.filter?.is_match) and @filter?.scope == before.filter?.scope
+}
+
+// Nothing differs but the filter.
+pub spec fn Groups.keeps_contents_of(self, before: Groups<K, G, R>) -> Bool {
+  identical(@rules, before.rules)
+    and @starts_expanded == before.starts_expanded
+    and identical(@items, before.items)
+    and identical(@groups, before.groups)
+    and identical(@outline, before.outline)
+}
+
+// These three say what a filter should show, from its test and its scope, and not from its index.
+pub spec fn Groups.matches(self, item: R.Item) -> Bool {
+  if @filter is some(filter) { filter.is_match(item) }
+}
+
+pub spec fn Groups.has_match(self, group: G) -> Bool {
+  claim if every _, member in @items { @matches(member.item) } { result == @groups.has(group) } by {
+    group_has_member(self, group)
+  }
+
+  any _, member in @items { member.group == group and @matches(member.item) }
+}
+
+// The item has a row if its group is expanded.
+pub spec fn Groups.is_kept(self, key: K) -> Bool {
+  member = @items.get(key) else return false
+  if @filter?.scope == :whole_groups { @has_match(member.group) } else { @matches(member.item) }
+}
+
+// The group of each item that matches.
+pub spec fn Groups.matching_groups(self) -> [G] {
+  @items.entry_list().filter(entry => @matches(entry.value.item)).map(entry => entry.value.group)
+}
+
+spec fn Groups.shown(self, group: G) -> Members<K, R>? {
+  try @shown_members(group, try @groups.get(group))
+}
+
+// The groups that have headers, from the top.
+pub spec fn Groups.shown_groups(self) -> [G] {
+  @shown_outline().entries().map(entry => entry.place.key)
+}
+
+// The members that a group shows if it's expanded, from the top.
+pub spec fn Groups.shown_keys(self, group: G) -> [K] {
+  members = @shown(group) else return []
+  members.entries().map(entry => entry.place.key)
+}
+
 // Every row, from the top.
 pub spec fn Groups.view(self) -> [RowKey<K, G>] {
-  @outline.entries().flat_map(entry => @section(entry.place.key))
+  @shown_groups().flat_map(group => @section(group))
 }
 
 // A group's header, and then its members if it's expanded.
 pub spec fn Groups.section(self, key: G) -> [RowKey<K, G>] {
   header = RowKey<K, G>.group(key)
-  group = @groups.get(key) else return []
-  if not group.is_expanded { return [header] }
-  [header] + group.members.entries().map(entry => RowKey<K, G>.item(entry.place.key))
+  if @shown(key) is none { return [] }
+  if @is_expanded(key) == false { return [header] }
+  [header] + @shown_keys(key).map(member => RowKey<K, G>.item(member))
 }
 
 pub spec fn Groups.is_visible(self, key: RowKey<K, G>) -> Bool {
   match key {
-    :group(group) => @groups.has(group)
-    :item(item) => @group_of(item) is some(group) and @is_expanded(group) == true
+    :group(group) => @has_match(group)
+    :item(item) => @is_kept(item) and @group_of(item) is some(group) and @is_expanded(group) == true
   }
 }
 
 // The row that a key should have, from its indexes in the trees.
 pub spec fn Groups.expected_row(self, key: RowKey<K, G>) -> Int? {
   match key {
-    :group(group) => @outline.start(try @outline.index_of(group))
+    :group(group) => @shown_outline().start(try @shown_outline().index_of(group))
     :item(item) => {
       member = try @items.get(item)
       group = try @groups.get(member.group)
       if not group.is_expanded { return none }
-      header = @outline.start(try @outline.index_of(member.group))
-      header + 1 + try group.members.index_of(item)
+      header = @shown_outline().start(try @shown_outline().index_of(member.group))
+      header + 1 + try (try @shown(member.group)).index_of(item)
     }
   }
 }
@@ -125,11 +186,20 @@ proof fn counts_are_small<K: Key + Ordered + Copy + Owned, G: Key + Ordered + Co
 
 // The height of each tree is logarithmic, and so is the depth of a recursion that goes down it.
 pub spec fn Groups.is_shallow(self) -> Bool {
-  @outline.is_shallow() and every _, group in @groups { group.members.is_shallow() }
+  @outline.is_shallow()
+    and (every _, group in @groups { group.members.is_shallow() })
+    and if @filter is some(filter) {
+      filter.outline.is_shallow() and every _, matching in filter.matches { matching.is_shallow() }
+    }
 }
 
 pub spec fn Groups.has_fewer_levels_than(self, limit: Int) -> Bool {
-  @outline.levels() < limit and every _, group in @groups { group.members.levels() < limit }
+  @outline.levels() < limit
+    and (every _, group in @groups { group.members.levels() < limit })
+    and if @filter is some(filter) {
+      filter.outline.levels() < limit
+        and every _, matching in filter.matches { matching.levels() < limit }
+    }
 }
 
 pub proof fn trees_are_shallow<K: Key + Ordered + Copy + Owned, G: Key + Ordered + Copy + Owned, R: Ranking>(
@@ -143,6 +213,17 @@ pub proof fn trees_are_shallow<K: Key + Ordered + Copy + Owned, G: Key + Ordered
     group.members.is_shallow() and group.members.levels() < 70
   } by {
     tree.sound_tree_is_shallow(group.members, all.rules)
+  }
+
+  if all.filter is some(filter) {
+    filter_is_small(all)
+    tree.sound_tree_is_shallow(filter.outline, NoSummary {})
+    prove every key, matching in filter.matches {
+      matching.is_shallow() and matching.levels() < 70
+    } by {
+      group_is_followed(all, key)
+      tree.sound_tree_is_shallow(matching, all.rules)
+    }
   }
 }
 
@@ -162,6 +243,88 @@ pub proof fn summary_is_current<K: Key + Ordered + Copy + Owned, G: Key + Ordere
       found.members.entries().map(entry => entry.summary),
     )
   }
+}
+
+// The same goes for a placing summary, and the members that its group shows.
+pub proof fn placing_summary_is_current<K: Key + Ordered + Copy + Owned, G: Key + Ordered + Copy + Owned, R: Ranking>(
+  all: Groups<K, G, R>,
+  group: G,
+) {
+  require tree.is_associative(all.rules)
+  claim (every key in all.shown_keys(group) { all.get(key) is not none })
+    and identical(all.placing_summary(group), all.combined(all.summaries_of(all.shown_keys(group))))
+
+  shown_group_is_sound(all, group)
+  if all.shown(group) is some(members) {
+    keys_are_listed(members)
+    tree.summary_is_of_entries(members, all.rules)
+    prove identical(
+      all.summaries_of(all.shown_keys(group)),
+      members.entries().map(entry => entry.summary),
+    )
+  }
+}
+
+// The groups that are shown are those with a match, in the order of the summaries that place them.
+pub spec fn Groups.shows_groups_in_order(self) -> Bool {
+  keys = @shown_groups()
+  (every group: G { keys.has(group) == @has_match(group) }) and every j in 0..keys.size {
+    every i in 0..j { @is_placed_before(keys[i], keys[j]) }
+  }
+}
+
+pub proof fn shown_groups_are_in_order<K: Key + Ordered + Copy + Owned, G: Key + Ordered + Copy + Owned, R: Ranking>(
+  all: Groups<K, G, R>,
+) {
+  spec keys = all.shown_groups()
+
+  claim all.shows_groups_in_order()
+
+  prove every group: G { keys.has(group) == all.has_match(group) } by {
+    shown_group_is_sound(all, group)
+    keys_are_listed(all.shown_outline())
+  }
+
+  prove every j in 0..keys.size {
+    every i in 0..j { all.is_placed_before(keys[i], keys[j]) }
+  } by {
+    placed_in_order(all, j)
+  }
+}
+
+proof fn placed_in_order<K: Key + Ordered + Copy + Owned, G: Key + Ordered + Copy + Owned, R: Ranking>(
+  all: Groups<K, G, R>,
+  j: Int,
+) {
+  spec keys = all.shown_groups()
+
+  require 0 <= j < keys.size
+
+  claim every i in 0..j { all.is_placed_before(keys[i], keys[j]) } by {
+    shown_group_is_sound(all, keys[i])
+    shown_group_is_sound(all, keys[j])
+    entry_is_found(all.shown_outline(), i)
+    entry_is_found(all.shown_outline(), j)
+  }
+}
+
+// A group shows the members that the filter keeps, in the order that they have without it.
+pub spec fn Groups.shows_members_in_order(self, group: G) -> Bool {
+  keys = @shown_keys(group)
+  (every key: K { keys.has(key) == (@group_of(key) == group and @is_kept(key)) })
+    and every j in 0..keys.size {
+      every i in 0..j { @is_item_before(keys[i], keys[j]) }
+    }
+}
+
+pub proof fn shown_keys_are_in_order<K: Key + Ordered + Copy + Owned, G: Key + Ordered + Copy + Owned, R: Ranking>(
+  all: Groups<K, G, R>,
+  group: G,
+) {
+  claim all.shows_members_in_order(group)
+
+  shown_group_is_sound(all, group)
+  if all.shown(group) is some(members) { keys_are_listed(members) }
 }
 
 // Combines summaries from first to last. It asks the Ranking itself, and not the `Rules` that the
@@ -184,14 +347,15 @@ proof fn members_have_one_row<K: Key + Ordered + Copy + Owned, G: Key + Ordered 
   all: Groups<K, G, R>,
   group: G,
 ) {
-  spec members = all.groups[group].members
+  spec members = all.shown(group) else Tree.new()
 
-  require all.groups.has(group)
+  require all.shown(group) is not none
 
   claim members.rows() == members.entries().size
   claim every entry in members.entries() { entry.rows == 1 }
   claim every index in 0..=members.entries().size { members.start(index) == index }
 
+  shown_group_is_sound(all, group)
   prove every index in 0..members.entries().size { members.entries()[index].rows == 1 } by {
     entry_is_found(members, index)
   }
@@ -201,12 +365,14 @@ proof fn entry_spans_section<K: Key + Ordered + Copy + Owned, G: Key + Ordered +
   all: Groups<K, G, R>,
   index: Int,
 ) {
-  spec entry = all.outline.entries()[index]
+  spec entry = all.shown_outline().entries()[index]
 
-  require 0 <= index < all.outline.entries().size
+  require 0 <= index < all.shown_outline().entries().size
 
-  claim all.groups.has(entry.place.key) and all.section(entry.place.key).size == entry.rows
+  claim all.shown(entry.place.key) is not none and all.section(entry.place.key).size == entry.rows
 
+  shown_group_is_sound(all, entry.place.key)
+  entry_is_found(all.shown_outline(), index)
   members_have_one_row(all, entry.place.key)
 }
 
@@ -214,9 +380,9 @@ proof fn sections_add_up<K: Key + Ordered + Copy + Owned, G: Key + Ordered + Cop
   all: Groups<K, G, R>,
   count: Int,
 ) {
-  require 0 <= count <= all.outline.entries().size
-  claim all.outline.entries()[..count].flat_map(entry => all.section(entry.place.key)).size
-    == all.outline.start(count)
+  require 0 <= count <= all.shown_outline().entries().size
+  claim all.shown_groups()[..count].flat_map(group => all.section(group)).size
+    == all.shown_outline().start(count)
 
   if count > 0 {
     sections_add_up(all, count - 1)
@@ -229,16 +395,16 @@ proof fn section_is_in_view<K: Key + Ordered + Copy + Owned, G: Key + Ordered + 
   index: Int,
   offset: Int,
 ) {
-  spec entries = all.outline.entries()
-  spec section = all.section(entries[index].place.key)
+  spec keys = all.shown_groups()
+  spec section = all.section(keys[index])
 
-  require 0 <= index < entries.size, 0 <= offset < section.size
+  require 0 <= index < keys.size, 0 <= offset < section.size
 
-  claim all.view().get(all.outline.start(index) + offset) == section[offset]
+  claim all.view().get(all.shown_outline().start(index) + offset) == section[offset]
 
   // The view has the sections above this one, then this one, and then the rest.
-  above = entries[..index].flat_map(entry => all.section(entry.place.key))
-  below = entries[index + 1..].flat_map(entry => all.section(entry.place.key))
+  above = keys[..index].flat_map(group => all.section(group))
+  below = keys[index + 1..].flat_map(group => all.section(group))
   prove all.view() == above + section + below  // So the section starts at above.size.
   sections_add_up(all, index)
 }
@@ -249,13 +415,14 @@ proof fn expected_row_has_key<K: Key + Ordered + Copy + Owned, G: Key + Ordered 
 ) {
   claim if all.expected_row(key) is some(row) { all.view().get(row) == key }
 
-  if key is :group(group) and all.outline.index_of(group) is some(index) {
+  if key is :group(group) and all.shown_outline().index_of(group) is some(index) {
     entry_spans_section(all, index)
+    section_is_in_view(all, index, 0)
   }
 
   if key is :item(item)
       and all.expected_row(key) is some(row)
-      and all.outline.index_of(all.items[item].group) is some(index) {
-    section_is_in_view(all, index, row - all.outline.start(index))
+      and all.shown_outline().index_of(all.items[item].group) is some(index) {
+    section_is_in_view(all, index, row - all.shown_outline().start(index))
   }
 }

@@ -24,6 +24,9 @@ pub NewestFirst is Ranking {
 
 pub type Inbox = Groups<Int, Int, NewestFirst>
 
+// A proof about a stored function covers those that the program stores.
+pub fn message_test(chosen: Set<Message>) -> fn(Message) -> Bool { is_one_of(_, chosen) }
+
 // Every call returns, whatever is in the inbox.
 pub fn call_inbox(edit inbox: Inbox, call: Call<Int, Int, NewestFirst>) fails Refused {
   claim never panics except ["deep recursion"]
@@ -96,4 +99,74 @@ pub proof fn oldest_message_is_first(inbox: Inbox, group: Int, i: Int, j: Int) {
   claim inbox.get(keys[i]) is some(upper)
     and inbox.get(keys[j]) is some(lower)
     and (upper.sent, keys[i]) < (lower.sent, keys[j])
+}
+
+pub fn inbox_filter_loses_nothing(
+  inbox: Inbox,
+  call: Call<Int, Int, NewestFirst>,
+) -> ProofOnly<Bool> {
+  claim result
+
+  filter_leaves_no_trace(inbox, call)
+}
+
+pub proof fn inbox_rows_follow_filter(inbox: Inbox, group: Int) {
+  claim inbox.shows_groups_in_order() and inbox.shows_members_in_order(group)
+
+  groups.shown_groups_are_in_order(inbox)
+  groups.shown_keys_are_in_order(inbox, group)
+}
+
+// A shown thread is placed by a message that it shows, or would if it were expanded, and none of
+// those is newer.
+pub proof fn thread_is_placed_by_newest_kept(inbox: Inbox, group: Int) {
+  claim if inbox.placing_summary(group) is some(thread) {
+    (any key: Int {
+      inbox.is_kept(key) and is_sent_at(inbox, group, key, thread.newest)
+    })
+      and every key: Int {
+        if inbox.is_kept(key) and inbox.group_of(key) == group and inbox.get(key) is some(message) {
+          message.sent <= thread.newest
+        }
+      }
+  }
+
+  groups.placing_summary_is_current(inbox, group)
+  groups.shown_keys_are_in_order(inbox, group)
+  keys = inbox.shown_keys(group)
+  parts = inbox.summaries_of(keys)
+  combined_is_newest(inbox, parts)
+  prove every i, key in keys {
+    inbox.is_kept(key) and is_sent_at(inbox, group, key, parts[i].newest)
+  }
+}
+
+fn is_unread(message: Message) -> Bool { message.is_unread }
+
+// "Unread only" never hides an unread message in an expanded thread, and never shows a thread
+// that's all read. This doesn't use the package's own terms for what a filter keeps.
+pub fn show_unread(edit inbox: Inbox, scope: FilterScope, key: Int, thread: Int) {
+  claim if inbox.get(key) is some(message)
+      and inbox.group_of(key) == thread
+      and inbox.is_expanded(thread) == true
+      and inbox.row_of(:item(key)) returns row {
+    if message.is_unread { row is not none } else if scope == :matching_members { row is none }
+  }
+
+  claim if inbox.row_of(:group(thread)) returns some(_) {
+    any other: Int {
+      inbox.group_of(other) == thread and inbox.get(other)?.is_unread == true
+    }
+  }
+
+  inbox.set_filter(is_unread, scope)
+  proof match_is_unread(inbox, thread)
+}
+
+proof fn match_is_unread(inbox: Inbox, thread: Int) {
+  claim if inbox.has_match(thread) {
+    any key: Int {
+      inbox.group_of(key) == thread and inbox.get(key) is some(message) and inbox.matches(message)
+    }
+  }
 }

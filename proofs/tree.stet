@@ -130,6 +130,20 @@ pub spec fn Tree.levels(self) -> Int {
   1 + max(node.left.levels(), node.right.levels())
 }
 
+// The height of a tree that splits its entries in half at each level.
+spec fn levels_for(count: Int) -> Int {
+  claim 0 <= result <= max(count, 0)
+
+  if count <= 0 { 0 } else { 1 + levels_for(count / 2) }
+}
+
+proof fn levels_grow_slowly(count: Int) {
+  require count >= 0
+  claim levels_for(count) <= levels_for(count + 1) <= levels_for(count) + 1
+
+  if count > 0 { levels_grow_slowly(count / 2) }
+}
+
 pub proof fn sound_tree_is_shallow<T: Ordered + Owned, K: Ordered + Copy + Owned, C: Combiner>(
   tree: Tree<T, K, C>,
   combiner: C,
@@ -232,6 +246,32 @@ proof fn after_remove<T: Ordered + Owned, K: Ordered + Copy + Owned, C: Combiner
   require before.is_sorted(), 0 <= at < before.entries().size
   require identical(after.entries(), before.entries().without(at))
   claim after.is_sorted() and after.is_update_of(before, before.entries()[at].place.key, none)
+}
+
+// Leaving some entries out keeps the rest in order.
+pub proof fn kept_entries_are_found<T: Ordered + Owned, K: Ordered + Copy + Owned, C: Combiner>(
+  all: Tree<T, K, C>,
+  kept: Tree<T, K, C>,
+  keeps: fn(K) -> Bool,
+) {
+  require all.is_sorted()
+  require identical(kept.entries(), all.entries().filter(entry => keeps(entry.place.key)))
+
+  claim kept.is_sorted()
+  claim every key: K {
+    identical(kept.get(key), if keeps(key) { all.get(key) } else { none })
+  }
+
+  prove kept.is_sorted()
+
+  keys_are_listed(all)
+  keys_are_listed(kept)
+  prove every key: K {
+    identical(kept.get(key), if keeps(key) { all.get(key) } else { none })
+  } by {
+    key_is_found(all, key)
+    key_is_found(kept, key)
+  }
 }
 
 pub spec fn is_associative<C: Combiner>(combiner: C) -> Bool {

@@ -1,0 +1,503 @@
+// The terms of the claims about a Filter, and lemmas about them. None of this is compiled.
+part of groups
+
+// The entry that the index has for a member of a group.
+spec fn Filter.entry(self, group: G, key: K) -> Entry<R.ItemRank, K, R.Summary>? {
+  (try @matches.get(group)).get(key)
+}
+
+// The entry that the index should have for an item.
+spec fn Filter.entry_for(
+  self,
+  key: K,
+  item: R.Item,
+  rules: Rules<R>,
+) -> Entry<R.ItemRank, K, R.Summary>? {
+  if @is_match(item) { member_entry(key, item, rules.ranking) } else { none }
+}
+
+spec fn Filter.matching_entries(
+  self,
+  entries: [Entry<R.ItemRank, K, R.Summary>],
+  items: Map<K, Member<G, R.Item>>,
+) -> [Entry<R.ItemRank, K, R.Summary>] {
+  entries.filter(entry => items.get(entry.place.key) is some(member) and @is_match(member.item))
+}
+
+// The index's trees are in order, none is empty, and their entries are counted.
+spec fn Filter.has_sound_index(self, rules: Rules<R>) -> Bool {
+  opaque
+
+  (every _, matching in @matches { matching.is_valid(rules) and matching.rows() > 0 })
+    and @match_count == @matches.values().sum(matching => matching.rows())
+}
+
+spec fn Filter.is_sound(self, rules: Rules<R>) -> Bool {
+  @has_sound_index(rules) and @outline.is_valid(NoSummary {})
+}
+
+// The index has a current entry for each matching item in the group, and no others.
+spec fn Filter.indexes(self, group: G, items: Map<K, Member<G, R.Item>>, rules: Rules<R>) -> Bool {
+  opaque
+
+  every key: K {
+    if items.get(key) is some(member) and member.group == group {
+      identical(@entry(group, key), @entry_for(key, member.item, rules))
+    } else {
+      @entry(group, key) is none
+    }
+  }
+}
+
+// The outline has a current entry for the group if it's shown, and otherwise none.
+spec fn Filter.outlines(self, key: G, group: Group<K, R>?, ranking: R) -> Bool {
+  opaque
+
+  if group is some(found) and @shown_members(key, found) is some(members) {
+    @outline.get(key) is some(entry)
+      and spans_group(entry, key, members, found.is_expanded, ranking)
+  } else {
+    @outline.get(key) is none and not @matches.has(key)
+  }
+}
+
+spec fn Filter.follows_group(
+  self,
+  key: G,
+  group: Group<K, R>?,
+  items: Map<K, Member<G, R.Item>>,
+  rules: Rules<R>,
+) -> Bool {
+  @indexes(key, items, rules) and @outlines(key, group, rules.ranking)
+}
+
+// The index and the outline are up to date with every group.
+spec fn Filter.follows(
+  self,
+  items: Map<K, Member<G, R.Item>>,
+  groups: Map<G, Group<K, R>>,
+  rules: Rules<R>,
+) -> Bool {
+  opaque
+
+  @is_sound(rules) and every key: G { @follows_group(key, groups.get(key), items, rules) }
+}
+
+// The index is as it was, but for one member of one group.
+spec fn Filter.keeps_index_of(self, before: Filter<K, G, R>, group: G, except: K) -> Bool {
+  (every key: K {
+    key == except or identical(@entry(group, key), before.entry(group, key))
+  })
+    and every other: G {
+      other == group or identical(@matches.get(other), before.matches.get(other))
+    }
+}
+
+// The filter is as it was, but for what it has for one group.
+spec fn Filter.keeps_groups_of(self, before: Filter<K, G, R>, except: G) -> Bool {
+  identical(@is_match, before.is_match)
+    and @scope == before.scope
+    and @outline.keeps_entries_of(before.outline, except)
+    and every key: G {
+      key == except or identical(@matches.get(key), before.matches.get(key))
+    }
+}
+
+// What a collection's claims say of its items and groups.
+spec fn are_grouped<K: Key + Ordered + Copy + Owned, G: Key + Ordered + Copy + Owned, R: Ranking>(
+  items: Map<K, Member<G, R.Item>>,
+  groups: Map<G, Group<K, R>>,
+  rules: Rules<R>,
+) -> Bool {
+  (every _, member in items { groups.has(member.group) })
+    and (every key, group in groups { group.lists(key, items, rules) })
+    and groups.values().sum(group => group.members.rows()) == items.size
+}
+
+// Each part has a different key, and is no larger than the whole that has that key.
+proof fn sum_is_within<K: Exact + Equal>(parts: [(K, Int)], wholes: [(K, Int)]) {
+  require every j in 0..parts.size {
+    every i in 0..j { parts[i].0 != parts[j].0 }
+  }
+
+  require every whole in wholes { whole.1 >= 0 }
+  require every part in parts {
+    any whole in wholes { whole.0 == part.0 and part.1 <= whole.1 }
+  }
+
+  claim parts.sum(part => part.1) <= wholes.sum(whole => whole.1)
+
+  if parts.last() is some(last)
+      and wholes.find_where(whole => whole.0 == last.0 and last.1 <= whole.1) is some(at) {
+    sum_is_within(parts[..parts.size - 1], wholes.without(at))
+  }
+}
+
+proof fn rows_are_within<T: Ordered + Owned, K: Ordered + Copy + Owned, C: Combiner>(
+  some_of: Tree<T, K, C>,
+  all: Tree<T, K, C>,
+) {
+  require some_of.is_sorted(), some_of.has_right_rows(), all.is_sorted(), all.has_right_rows()
+  require every key: K {
+    if some_of.get(key) is some(entry) { all.get(key) is some(whole) and entry.rows <= whole.rows }
+  }
+
+  claim some_of.rows() <= all.rows()
+
+  keys_are_listed(some_of)
+  prove every entry in some_of.entries() {
+    any whole in all.entries() {
+      whole.place.key == entry.place.key and entry.rows <= whole.rows
+    }
+  } by {
+    key_is_found(all, entry.place.key)
+  }
+
+  sum_is_within(
+    some_of.entries().map(entry => (entry.place.key, Int(entry.rows))),
+    all.entries().map(entry => (entry.place.key, Int(entry.rows))),
+  )
+}
+
+// What `follows` says of one group. A filter can't count more than the collection holds.
+proof fn group_is_followed<K: Key + Ordered + Copy + Owned, G: Key + Ordered + Copy + Owned, R: Ranking>(
+  all: Groups<K, G, R>,
+  key: G,
+) {
+  claim if all.filter is some(filter) {
+    filter.is_sound(all.rules)
+      and filter.follows_group(key, all.groups.get(key), all.items, all.rules)
+  }
+
+  claim if all.filter is some(filter) and filter.matches.get(key) is some(matching) {
+    all.groups.get(key) is some(group) and matching.rows() <= group.members.rows()
+  }
+
+  if all.filter is some(filter) {
+    prove filter.follows_group(key, all.groups.get(key), all.items, all.rules)
+    if filter.matches.get(key) is some(matching) and all.groups.get(key) is some(group) {
+      rows_are_within(matching, group.members)
+    }
+  }
+}
+
+proof fn filter_is_small<K: Key + Ordered + Copy + Owned, G: Key + Ordered + Copy + Owned, R: Ranking>(
+  all: Groups<K, G, R>,
+) {
+  claim if all.filter is some(filter) {
+    filter.is_sound(all.rules)
+      and filter.match_count <= all.items.size
+      and filter.outline.rows() <= all.outline.rows()
+  }
+
+  if all.filter is some(filter) {
+    prove filter.is_sound(all.rules)
+    prove every key: G {
+      if filter.outline.get(key) is some(entry) {
+        all.outline.get(key) is some(whole) and entry.rows <= whole.rows
+      }
+    } by {
+      group_is_followed(all, key)
+    }
+
+    rows_are_within(filter.outline, all.outline)
+    prove every key, matching in filter.matches {
+      all.groups.get(key) is some(group) and matching.rows() <= group.members.rows()
+    } by {
+      group_is_followed(all, key)
+    }
+
+    sum_is_within(
+      filter.matches.entry_list().map(entry => (entry.key, Int(entry.value.rows()))),
+      all.groups.entry_list().map(entry => (entry.key, Int(entry.value.members.rows()))),
+    )
+  }
+}
+
+// A filter that's up to date with the one group that an edit changed is up to date with them all.
+proof fn edit_is_followed<K: Key + Ordered + Copy + Owned, G: Key + Ordered + Copy + Owned, R: Ranking>(
+  before: Groups<K, G, R>,
+  after: Filter<K, G, R>?,
+  items: Map<K, Member<G, R.Item>>,
+  groups: Map<G, Group<K, R>>,
+  group: G,
+) {
+  require if after is some(filter) {
+    before.filter is some(earlier)
+      and filter.keeps_groups_of(earlier, except: group)
+      and filter.is_sound(before.rules)
+      and filter.follows_group(group, groups.get(group), items, before.rules)
+  }
+
+  require every key: G {
+    key == group or identical(groups.get(key), before.groups.get(key))
+  }
+
+  require every key: K {
+    identical(items.get(key), before.items.get(key))
+      or ((items.get(key)?.group else group) == group
+        and (before.group_of(key) else group) == group)
+  }
+
+  claim if after is some(filter) { filter.follows(items, groups, before.rules) }
+
+  if after is some(filter) {
+    prove every key: G {
+      filter.follows_group(key, groups.get(key), items, before.rules)
+    } by {
+      group_is_followed(before, key)
+    }
+  }
+}
+
+// An index that has a group's new or changed item is up to date with that group.
+proof fn put_is_indexed<K: Key + Ordered + Copy + Owned, G: Key + Ordered + Copy + Owned, R: Ranking>(
+  before: Groups<K, G, R>,
+  after: Filter<K, G, R>?,
+  items: Map<K, Member<G, R.Item>>,
+  key: K,
+) {
+  spec member = items[key]
+
+  require items.has(key)
+  require every other: K {
+    other == key or identical(items.get(other), before.items.get(other))
+  }
+
+  require if after is some(filter) {
+    before.filter is some(earlier)
+      and identical(filter.is_match, earlier.is_match)
+      and filter.keeps_index_of(earlier, member.group, except: key)
+      and identical(
+        filter.entry(member.group, key),
+        filter.entry_for(key, member.item, before.rules),
+      )
+  }
+
+  claim if after is some(filter) { filter.indexes(member.group, items, before.rules) }
+
+  group_is_followed(before, member.group)
+}
+
+// A group is in the index exactly when it has a matching member.
+proof fn index_has_matches<K: Key + Ordered + Copy + Owned, G: Key + Ordered + Copy + Owned, R: Ranking>(
+  filter: Filter<K, G, R>,
+  group: G,
+  items: Map<K, Member<G, R.Item>>,
+  rules: Rules<R>,
+) {
+  require filter.has_sound_index(rules), filter.indexes(group, items, rules)
+
+  claim filter.matches.has(group)
+    == any _, member in items { member.group == group and filter.is_match(member.item) }
+  claim (filter.matches.get(group)?.rows() else 0) <= filter.match_count
+
+  if filter.matches.get(group) is some(matching) {
+    entry_is_found(matching, 0)
+    prove filter.entry(group, matching.entries()[0].place.key) is not none
+  }
+}
+
+// A tree of a group's matching entries is what the index should have for that group.
+proof fn matches_are_indexed<K: Key + Ordered + Copy + Owned, G: Key + Ordered + Copy + Owned, R: Ranking>(
+  filter: Filter<K, G, R>,
+  key: G,
+  group: Group<K, R>,
+  items: Map<K, Member<G, R.Item>>,
+  rules: Rules<R>,
+) {
+  spec matching = filter.matches[key]
+
+  require filter.matches.has(key), matching.is_sound(rules), group.lists(key, items, rules)
+  require identical(matching.entries(), filter.matching_entries(group.members.entries(), items))
+
+  claim matching.is_sorted() and filter.indexes(key, items, rules)
+  claim matching.rows() == matching.entries().size and matching.rows() <= group.members.rows()
+
+  tree.kept_entries_are_found(
+    group.members,
+    matching,
+    member => items.get(member) is some(found) and filter.is_match(found.item),
+  )
+
+  keys_are_listed(matching)
+  prove every member: K { identical(filter.entry(key, member), matching.get(member)) }
+  prove every entry in matching.entries() { entry.rows == 1 }
+  rows_are_within(matching, group.members)
+}
+
+// What the row lookups need to know of one group, with any filter or none.
+proof fn shown_group_is_sound<K: Key + Ordered + Copy + Owned, G: Key + Ordered + Copy + Owned, R: Ranking>(
+  all: Groups<K, G, R>,
+  key: G,
+) {
+  claim all.shown_outline().is_valid(NoSummary {})
+  claim (all.shown(key) is not none) == all.has_match(key)
+  claim if all.shown(key) is some(members) {
+    members.is_valid(all.rules)
+      and members.rows() <= all.items.size
+      and all.shown_outline().get(key) is some(entry)
+      and spans_group(entry, key, members, all.groups[key].is_expanded, all.rules.ranking)
+  } else {
+    all.shown_outline().get(key) is none
+  }
+
+  claim if all.shown(key) is some(members) {
+    every item: K {
+      if all.group_of(item) == key and all.is_kept(item) {
+        identical(
+          members.get(item),
+          some(member_entry(item, all.items[item].item, all.rules.ranking)),
+        )
+      } else {
+        members.get(item) is none
+      }
+    }
+  }
+
+  counts_are_small(all)
+  group_has_member(all, key)
+  group_is_followed(all, key)
+  if all.filter is some(filter) { index_has_matches(filter, key, all.items, all.rules) }
+}
+
+proof fn item_is_found<K: Key + Ordered + Copy + Owned, G: Key + Ordered + Copy + Owned, R: Ranking>(
+  all: Groups<K, G, R>,
+  key: K,
+) {
+  claim if all.group_of(key) is some(group) and all.shown(group) is some(members) {
+    if all.is_kept(key) {
+      members.index_of(key)
+        == members.position(member_place(key, all.items[key].item, all.rules.ranking))
+    } else {
+      members.index_of(key) is none
+    }
+  }
+
+  if all.group_of(key) is some(group) and all.shown(group) is some(members) {
+    shown_group_is_sound(all, group)
+    key_is_found(members, key)
+  }
+}
+
+proof fn same_keys_have_same_count<K: Exact + Equal>(first: [K], second: [K]) {
+  require first.all_distinct(key => key), second.all_distinct(key => key)
+  require every key in first { second.has(key) }, every key in second { first.has(key) }
+  claim first.size == second.size
+
+  pigeonhole(first, key => key, second)
+  pigeonhole(second, key => key, first)
+}
+
+// A tree with a row for each of some keys of a Map has as many rows as there are such keys.
+proof fn rows_count_keys<T: Ordered + Owned, K: Key + Ordered + Copy + Owned, C: Combiner, V: Copy + Owned>(
+  members: Tree<T, K, C>,
+  map: Map<K, V>,
+  is_listed: fn(V) -> Bool,
+) {
+  spec listed = map.entry_list().filter(entry => is_listed(entry.value)).map(entry => entry.key)
+  spec keys = members.entries().map(entry => entry.place.key)
+
+  require members.is_sorted(), members.has_right_rows()
+  require every key: K {
+    members.get(key)?.rows
+      == if map.get(key) is some(value) and is_listed(value) { some(1) } else { none }
+  }
+
+  claim members.rows() == map.entry_list().count(entry => is_listed(entry.value))
+
+  keys_are_listed(members)
+  prove every entry in members.entries() { entry.rows == 1 }
+  prove members.rows() == keys.size
+  prove every key: K {
+    listed.has(key) == (map.get(key) is some(value) and is_listed(value))
+  }
+
+  prove keys.all_distinct(key => key)
+  prove listed.all_distinct(key => key)
+  same_keys_have_same_count(keys, listed)
+}
+
+proof fn group_matches_are_counted<K: Key + Ordered + Copy + Owned, G: Key + Ordered + Copy + Owned, R: Ranking>(
+  all: Groups<K, G, R>,
+  group: G,
+) {
+  spec indexed = (if all.filter is some(filter) {
+    filter.matches.get(group)
+  } else {
+    all.groups.get(group)?.members
+  })
+
+  spec count = all.items.entry_list()
+    .count(entry => entry.value.group == group and all.matches(entry.value.item))
+
+  claim (indexed?.rows() else 0) == all.matching_groups().count(other => other == group)
+
+  prove count == all.matching_groups().count(other => other == group)
+  group_is_followed(all, group)
+  if indexed is some(members) {
+    rows_count_keys(
+      members,
+      all.items,
+      member => member.group == group and all.matches(member.item),
+    )
+  } else {
+    prove every entry in all.items.entry_list() {
+      not (entry.value.group == group and all.matches(entry.value.item))
+    }
+  }
+}
+
+proof fn counts_add_up<G: Exact + Equal>(owners: [G], keys: [G]) {
+  require keys.all_distinct(key => key)
+  claim keys.sum(key => owners.count(owner => owner == key))
+    == owners.count(owner => keys.has(owner))
+
+  if keys.last() is some(last) {
+    rest = keys[..keys.size - 1]
+    counts_add_up(owners, rest)
+    prove owners.count(owner => keys.has(owner))
+      == owners.count(owner => rest.has(owner)) + owners.count(owner => owner == last)
+  }
+}
+
+proof fn matches_are_counted<K: Key + Ordered + Copy + Owned, G: Key + Ordered + Copy + Owned, R: Ranking>(
+  all: Groups<K, G, R>,
+) {
+  spec owners = all.matching_groups()
+
+  claim if all.filter is some(filter) { filter.match_count == owners.size }
+
+  if all.filter is some(filter) {
+    filter_is_small(all)
+    prove every key, matching in filter.matches {
+      matching.rows() == owners.count(owner => owner == key)
+    } by {
+      group_matches_are_counted(all, key)
+    }
+
+    prove every owner in owners { filter.matches.has(owner) } by {
+      group_matches_are_counted(all, owner)
+    }
+
+    counts_add_up(owners, filter.matches.keys())
+    prove filter.match_count
+      == filter.matches.keys().sum(key => owners.count(owner => owner == key))
+  }
+}
+
+proof fn headers_are_counted<K: Key + Ordered + Copy + Owned, G: Key + Ordered + Copy + Owned, R: Ranking>(
+  all: Groups<K, G, R>,
+) {
+  spec keys = if all.filter is some(filter) { filter.matches.keys() } else { all.groups.keys() }
+
+  claim keys.size == all.shown_groups().size
+
+  filter_is_small(all)
+  keys_are_listed(all.shown_outline())
+  prove every key: G { keys.has(key) == all.shown_groups().has(key) } by {
+    group_is_followed(all, key)
+  }
+
+  same_keys_have_same_count(keys, all.shown_groups())
+}
