@@ -307,6 +307,7 @@ pub fn Groups.nearest_row(self, key: RowKey<K, G>) -> Size? {
 
 fn Groups.header_row(self, group: G) -> Size? {
   claim result == @expected_row(:group(group)) and (result is not none) == @has_match(group)
+  claim (result is not none) == (@shown(group) is not none)
 
   proof shown_group_is_sound(self, group)
   proof key_is_found(@shown_outline(), group)
@@ -365,7 +366,7 @@ pub fn Groups.put(edit self, key: K, group: G, take item: R.Item) {
   if edit @filter is some(filter) {
     if @items.get(key) is some(replaced) { filter.remove(key, group, replaced.item, @rules) }
     filter.add(key, group, item, @rules)
-    prove filter.outline.rows() + filter.match_count + count < 1 << 40
+    prove filter.outline.rows() + filter.match_count + count < 1 << 40  // Far from overflowing.
     filter.reposition(group, target, shown_before, @rules.ranking)
   }
 
@@ -436,7 +437,7 @@ pub fn Groups.remove(edit self, key: K) -> R.Item? {
   if edit @filter is some(filter) {
     filter.remove(key, group, item, @rules)
     proof index_has_matches(filter, group, @items, @rules)
-    prove filter.outline.rows() + filter.match_count + count < 1 << 40
+    prove filter.outline.rows() + filter.match_count + count < 1 << 40  // Far from overflowing.
     filter.reposition(group, source, shown_before, @rules.ranking)
   }
 

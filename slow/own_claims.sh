@@ -1,0 +1,41 @@
+#!/bin/sh
+# A program that never filters can prove its own claims about rows, without saying that there's no
+# filter. It has to prove the package's claims for its own types too, which takes a minute or so.
+set -eu
+
+package=$PWD
+program=$(mktemp -d)
+trap 'rm -rf "$program"' EXIT
+cd "$program"
+
+stet new . tool empty
+stet add "$package" local/groups
+rm -f src/*.tests
+cat > src/main.stet <<'END'
+import local/groups { Groups, Rank, Ranking }
+
+pub type NewestFirst {}
+
+pub NewestFirst is Ranking {
+  fn summarize(self, sent: Int) -> Int { sent }
+  fn combine(self, first: Int, second: Int) -> Int { max(first, second) }
+  fn rank_group(self, newest: Int) -> Rank<Int> { :descending(newest) }
+  fn rank_item(self, sent: Int) -> Rank<Int> { :ascending(sent) }
+}
+
+fn deliver(edit inbox: Groups<Int, Int, NewestFirst>, key: Int, thread: Int) {
+  claim inbox.get(key) == 5 and inbox.row_of(:group(thread)) is not none
+  claim if inbox.is_expanded(thread) == true and inbox.row_of(:item(key)) returns row {
+    row is not none
+  }
+
+  inbox.put(key, thread, 5)
+}
+
+fn main() {
+  var inbox = Groups<Int, Int, NewestFirst>.new(NewestFirst {})
+  deliver(edit inbox, 1, Env.args().size)
+}
+END
+
+stet prove --thorough
