@@ -149,8 +149,6 @@ proof fn rows_are_within<T: Ordered + Owned, K: Ordered + Copy + Owned, C: Combi
     any whole in all.entries() {
       whole.place.key == entry.place.key and entry.rows <= whole.rows
     }
-  } by {
-    key_is_found(all, entry.place.key)
   }
 
   sum_is_within(
@@ -191,7 +189,6 @@ proof fn filter_is_small<K: Key + Ordered + Copy + Owned, G: Key + Ordered + Cop
   }
 
   if all.filter is some(filter) {
-    prove filter.is_sound(all.rules)
     prove every key: G {
       if filter.outline.get(key) is some(entry) {
         all.outline.get(key) is some(whole) and entry.rows <= whole.rows
@@ -292,10 +289,7 @@ proof fn index_has_matches<K: Key + Ordered + Copy + Owned, G: Key + Ordered + C
     == any _, member in items { member.group == group and filter.is_match(member.item) }
   claim (filter.matches.get(group)?.rows() else 0) <= filter.match_count
 
-  if filter.matches.get(group) is some(matching) {
-    entry_is_found(matching, 0)
-    prove filter.entry(group, matching.entries()[0].place.key) is not none
-  }
+  if filter.matches.get(group) is some(matching) { entry_is_found(matching, 0) }
 }
 
 // A tree of a group's matching entries is what the index should have for that group.
@@ -321,7 +315,6 @@ proof fn matches_are_indexed<K: Key + Ordered + Copy + Owned, G: Key + Ordered +
   )
 
   keys_are_listed(matching)
-  prove every member: K { identical(filter.entry(key, member), matching.get(member)) }
   prove every entry in matching.entries() { entry.rows == 1 }
   rows_are_within(matching, group.members)
 }
@@ -456,8 +449,6 @@ proof fn counts_add_up<G: Exact + Equal>(owners: [G], keys: [G]) {
   if keys.last() is some(last) {
     rest = keys[..keys.size - 1]
     counts_add_up(owners, rest)
-    prove owners.count(owner => keys.has(owner))
-      == owners.count(owner => rest.has(owner)) + owners.count(owner => owner == last)
   }
 }
 

@@ -282,7 +282,6 @@ pub proof fn shown_groups_are_in_order<K: Key + Ordered + Copy + Owned, G: Key +
 
   prove every group: G { keys.has(group) == all.has_match(group) } by {
     shown_group_is_sound(all, group)
-    keys_are_listed(all.shown_outline())
   }
 
   prove every j in 0..keys.size {
@@ -372,7 +371,6 @@ proof fn entry_spans_section<K: Key + Ordered + Copy + Owned, G: Key + Ordered +
   claim all.shown(entry.place.key) is not none and all.section(entry.place.key).size == entry.rows
 
   shown_group_is_sound(all, entry.place.key)
-  entry_is_found(all.shown_outline(), index)
   members_have_one_row(all, entry.place.key)
 }
 
