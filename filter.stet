@@ -90,6 +90,30 @@ fn Filter.add_group(
   @reposition(key, group, none, rules.ranking)
 }
 
+// Follows the putting of an item in a group, whose entry was `before`. The group has the item
+// already, but `items` still has any that it replaces.
+fn Filter.put(
+  edit self,
+  key: K,
+  item: R.Item,
+  group_key: G,
+  group: Group<K, R>,
+  before: Entry<R.GroupRank, G, ()>?,
+  items: Map<K, Member<G, R.Item>>,
+  rules: Rules<R>,
+) {
+  proved require @is_ready(group_key, items, rules) and @outline.get(group_key) == before
+  proved require (items.get(key)?.group else group_key) == group_key
+  proved require 0 < group.members.rows() <= items.size + 1
+
+  claim @is_put_of(old self, key, item, group_key, group, rules)
+  claim identical(@is_match, old @is_match) and @scope == old @scope
+
+  if items.get(key) is some(replaced) { @remove(key, group_key, replaced.item, rules) }
+  @add(key, group_key, item, rules)
+  @reposition(group_key, group, before, rules.ranking)
+}
+
 // Indexes an item if it matches. Its group then has to be repositioned.
 fn Filter.add(edit self, key: K, group: G, item: R.Item, rules: Rules<R>) {
   proved require @has_sound_index(rules) and @entry(group, key) is none and fits(@match_count + 1)

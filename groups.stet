@@ -174,7 +174,7 @@ pub fn Groups.is_expanded(self, group: G) -> Bool? { @groups.get(group)?.is_expa
 // Makes the rows follow a test of each item, in place of any earlier filter. The test is a named
 // function, which may carry values, as in `has_word(_, word)`.
 pub fn Groups.set_filter(edit self, take is_match: fn(R.Item) -> Bool, scope: FilterScope) {
-  claim @keeps_contents_of(old self)
+  claim @keeps_contents_of(old self) and @has_filter()
   claim identical(@filter?.is_match, some(old is_match)) and @filter?.scope == scope
 
   @filter = Filter.new(is_match, scope, @items, @groups, @rules)
@@ -345,8 +345,7 @@ pub fn Groups.put(edit self, key: K, group: G, take item: R.Item) {
   if @group_of(key) is some(current) and current != group { _ = @remove(key) }
 
   proof counts_are_small(self)
-  proof filter_is_small(self)
-  proof group_is_followed(self, group)
+  proof filter_is_ready(self, group)
   spec start = self
   spec other_rows = @outline.rows() - (@groups.get(group)?.shown_rows() else 0)
   edit target =
@@ -364,15 +363,11 @@ pub fn Groups.put(edit self, key: K, group: G, take item: R.Item) {
   reposition(edit @outline, before, target.outline_entry(group, @rules.ranking))
   prove @outline.rows() == other_rows + target.shown_rows()  // No other group's rows have changed.
   if edit @filter is some(filter) {
-    if @items.get(key) is some(replaced) { filter.remove(key, group, replaced.item, @rules) }
-    filter.add(key, group, item, @rules)
-    prove filter.outline.rows() + filter.match_count + count < 1 << 40  // Far from overflowing.
-    filter.reposition(group, target, shown_before, @rules.ranking)
+    filter.put(key, item, group, target, shown_before, @items, @rules)
   }
 
   @items[key] = Member { group, item }
-  proof put_is_indexed(start, @filter, @items, key)
-  proof edit_is_followed(start, @filter, @items, @groups, group)
+  proof put_is_followed(start, @filter, @items, @groups, key)
 }
 
 // Edits an item, or returns false if there's no such item. `change` is given a copy, so if it fails

@@ -247,33 +247,74 @@ proof fn edit_is_followed<K: Key + Ordered + Copy + Owned, G: Key + Ordered + Co
   }
 }
 
-// An index that has a group's new or changed item is up to date with that group.
-proof fn put_is_indexed<K: Key + Ordered + Copy + Owned, G: Key + Ordered + Copy + Owned, R: Ranking>(
+// These two are opaque, which keeps their details out of the long proof of `Groups.put`.
+spec fn Filter.is_ready(self, group: G, items: Map<K, Member<G, R.Item>>, rules: Rules<R>) -> Bool {
+  opaque
+
+  @is_sound(rules) and @indexes(group, items, rules) and @match_count + @outline.rows() < 1 << 40
+}
+
+spec fn Filter.is_put_of(
+  self,
+  before: Filter<K, G, R>,
+  key: K,
+  item: R.Item,
+  group_key: G,
+  group: Group<K, R>,
+  rules: Rules<R>,
+) -> Bool {
+  opaque
+
+  @is_sound(rules)
+    and @keeps_groups_of(before, except: group_key)
+    and @keeps_index_of(before, group_key, except: key)
+    and identical(@entry(group_key, key), @entry_for(key, item, rules))
+    and @outlines(group_key, group, rules.ranking)
+}
+
+proof fn filter_is_ready<K: Key + Ordered + Copy + Owned, G: Key + Ordered + Copy + Owned, R: Ranking>(
+  all: Groups<K, G, R>,
+  group: G,
+) {
+  claim if all.filter is some(filter) {
+    filter.is_ready(group, all.items, all.rules)
+      and filter.outlines(group, all.groups.get(group), all.rules.ranking)
+      and (filter.matches.get(group)?.rows() else 0) <= all.items.size
+  }
+
+  counts_are_small(all)
+  filter_is_small(all)
+  group_is_followed(all, group)
+}
+
+proof fn put_is_followed<K: Key + Ordered + Copy + Owned, G: Key + Ordered + Copy + Owned, R: Ranking>(
   before: Groups<K, G, R>,
   after: Filter<K, G, R>?,
   items: Map<K, Member<G, R.Item>>,
+  groups: Map<G, Group<K, R>>,
   key: K,
 ) {
-  spec member = items[key]
+  spec group = items[key].group
 
-  require items.has(key)
+  require items.has(key), groups.has(group), (before.group_of(key) else group) == group
   require every other: K {
     other == key or identical(items.get(other), before.items.get(other))
   }
 
-  require if after is some(filter) {
-    before.filter is some(earlier)
-      and identical(filter.is_match, earlier.is_match)
-      and filter.keeps_index_of(earlier, member.group, except: key)
-      and identical(
-        filter.entry(member.group, key),
-        filter.entry_for(key, member.item, before.rules),
-      )
+  require every other: G {
+    other == group or identical(groups.get(other), before.groups.get(other))
   }
 
-  claim if after is some(filter) { filter.indexes(member.group, items, before.rules) }
+  require if after is some(filter) {
+    before.filter is some(earlier)
+      and filter.is_put_of(earlier, key, items[key].item, group, groups[group], before.rules)
+  }
 
-  group_is_followed(before, member.group)
+  claim if after is some(filter) { filter.follows(items, groups, before.rules) }
+
+  group_is_followed(before, group)
+  prove if after is some(filter) { filter.indexes(group, items, before.rules) }
+  edit_is_followed(before, after, items, groups, group)
 }
 
 // A group is in the index exactly when it has a matching member.
