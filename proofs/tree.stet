@@ -262,7 +262,6 @@ pub proof fn kept_entries_are_found<T: Ordered + Owned, K: Ordered + Copy + Owne
     identical(kept.get(key), if keeps(key) { all.get(key) } else { none })
   }
 
-  keys_are_listed(all)
   keys_are_listed(kept)
   prove every key: K {
     identical(kept.get(key), if keeps(key) { all.get(key) } else { none })
