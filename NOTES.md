@@ -1,7 +1,7 @@
 # Notes
 
 ## Open questions
-None.
+- **Does "must build unchanged" cover a program's own proofs about rows?** We took it that it covers its code, and its claims as far as the prover allows. A claim about an item's `row_of` may now need `returns`, and README.md says how to write it.
 
 ## Rules that must always hold
 Only the second half of rules 1, 2 and 10 needs an associative `combine`. The rest hold for any Ranking.

@@ -116,7 +116,7 @@ test "a search shows the messages that it finds, or their whole threads" {
 Setting a filter tests every item, and grows like a sort. Edits and lookups stay logarithmic, even if an edit makes a huge group appear. With a million items of which half matched, bench/main.stet measured 0.1 to 0.8 s to set one, with more for more groups, about 10 µs or less for an edit, and 80 MB more. A collection with no filter keeps nothing extra for its items or groups.
 
 ## What's proved
-Generic code is proved for particular types, and not for yours. proved.stet has three collections, and each is proved for any contents and any arguments:
+Generic code is proved for particular types, and not for yours. proved.stet has three collections, and each is proved for any contents, any arguments and any filter or none. A filter's test is whether an item is in some set, which stands for any test that doesn't panic.
 
 | Collection | Keys | Ranks |
 |-|-|-|
@@ -127,19 +127,23 @@ Generic code is proved for particular types, and not for yours. proved.stet has 
 For all three:
 - Groups are in the order of their summaries' ranks, members are in the order of their own, and ties are broken by key.
 - A group is listed exactly when some item is in it, and it lists exactly those items.
-- The rows are each group's header, followed by its members if it's expanded. Every visible key has a row that leads back to it, and every row has a key that leads back to it.
+- A group has a header exactly when one of its members matches. It shows its matching members, or all of them, as the scope says, and in their usual order. Headers are in the order of their placing summaries' ranks, with ties broken by key.
+- The rows are each shown group's header, followed by the members that it shows if it's expanded. Every visible key has a row that leads back to it, and every row has a key that leads back to it.
+- The counts of matching items and of groups shown are right.
+- Filtering loses nothing. Setting or clearing a filter changes nothing else, and no other call changes the filter. Any call leaves the same items, groups, summaries and collapsed groups with a filter as without.
 - `put`, `move` and `remove` do what the table of calls says. They and `update` leave every other item alone, and don't expand or collapse a group. `set_expanded` changes just its own group.
 - `update` edits a copy of the current item once, and stores the result. If the edit fails, nothing changes. That's proved for edits that replace the item or fail, and on the inbox for marking a message read.
 - Every call returns, and none panics, unless it runs out of memory or stack.
 
-For the inbox and the board, whose `combine` is associative, a group's summary is what combining its current members from first to last gives. So a thread is dated by its newest message, and a project by its most urgent task.
+For the inbox and the board, whose `combine` is associative, a group's summary is what combining its current members from first to last gives. So a thread is dated by its newest message, and a project by its most urgent task. The same goes for a placing summary and the members that its group shows, so the rows are those from filtering, regrouping and sorting from scratch.
 
-For the third, the trees that hold the groups and their members are proved to have logarithmic height. That's under 70 levels, and a call's recursion only goes down them.
+For the third, the trees that hold the groups, their members and a filter's matches are proved to have logarithmic height. That's under 70 levels, and a call's recursion only goes down them.
 
 ## What's only tested or checked
-- **Other types.** The tests compare every call with a plain list that's regrouped and sorted from scratch, with Int and Text keys, tuple ranks, `:last` and mixed directions. One adds the package to a new program and releases it.
+- **Other types.** The tests compare every call with a plain list that's filtered, regrouped and sorted from scratch, with Int and Text keys, tuple ranks, `:last` and mixed directions. One adds the package to a new program and releases it.
 - **The numbers that `item_count` and `group_count` return** are only tested.
 - **A summary whose `combine` isn't associative** still has each current member once, and in order. That's only tested.
-- **Logarithmic time** is only tested. test/growth.py counts the work of each edit and lookup with 2,500 items and with 160,000. It's an average, since a `put` now and then has to grow a hash table, which took about 20 ms at half a million items. The times and the memory above were measured by hand.
-- **The package's own checks still run.** `stet add` reports 5 calls of `panic` and 15 unproved guards, since it doesn't use the proofs. Six of the guards are on the depth of the stack. The panics and the other guards are proved never to fail for the three collections above. A program that says `must not panic` can't be released with this package, but one that says `must only panic explicitly` can.
-- **Nothing checks your `Ranking`,** either that `combine` is associative or that it doesn't panic. If it panics during an edit, as on an overflow, the edit may be half made, so don't go on using that collection.
+- **Logarithmic time** is only tested. test/growth.py counts the work of each edit and lookup with 2,500 items and with 160,000, with each scope and with no filter, and the work of setting a filter. test/huge_thread.sh shows and hides a million rows 100,000 times. The time is an average, since a `put` now and then has to grow a hash table, which took about 20 ms at half a million items. The times and the memory above were measured by hand.
+- **The package's own checks still run.** `stet add` reports 7 calls of `panic` and 20 unproved guards, since it doesn't use the proofs. Some of the guards are on the depth of the stack. The panics and the other guards are proved never to fail for the three collections above. A program that says `must not panic` can't be released with this package, but one that says `must only panic explicitly` can.
+- **Nothing checks your `Ranking`,** either that `combine` is associative or that it doesn't panic, and nor does anything check a filter's test. If either panics during an edit, as on an overflow, the edit may be half made, so don't go on using that collection.
+- **Your own claims about rows** have to allow for a filter if your program stores any function from an item to a Bool, so they may need `require not inbox.has_filter()`. Otherwise they don't, which slow/own_claims.sh checks. Write one about an item's row as `if inbox.row_of(:item(key)) returns row { … }`.
