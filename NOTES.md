@@ -1,7 +1,7 @@
 # Notes
 
 ## Open questions
-- **Does "must build unchanged" cover a program's own proofs about rows?** We took it that it covers its code, and its claims as far as the prover allows. A claim about an item's `row_of` may now need `returns`, and README.md says how to write it.
+- **Should a collapsed group with one member drop its header too?** The ticket says that a group with one member to show takes that member's row, and doesn't mention collapsing. Rule 6 says that collapsing hides a group's members, so we kept that: a collapsed group shows no member, and its one row is its header. Once it's expanded, it has no header to collapse it by, though `set_expanded` still does.
 
 ## Rules that must always hold
 Only the second half of rules 1, 2 and 10 needs an associative `combine`. The rest hold for any Ranking.
@@ -17,10 +17,16 @@ Only the second half of rules 1, 2 and 10 needs an associative `combine`. The re
 9. Filtering loses nothing. A filter changes only the rows, the counts of matches and of groups shown, and the placing summaries. Once I clear it, every answer is what my edits would have given had I never set one.
 10. Under a filter, the groups with a matching member are shown in the order of their placing summaries, with just their matching members or with all of them, as its scope says. If `combine` is associative, those are the rows that I'd get by filtering, regrouping and sorting from scratch.
 11. A program that never filters doesn't pay for filters, in time or in memory.
+12. If I ask for lone headers to be dropped, no header stands over just one member. An expanded group with one member to show takes one row, which is that member's. Under a filter, the members that count are those that the scope shows.
+13. Dropping headers changes only the rows. Groups and their members are in the same order as without it, and a group with no header still counts as shown and has its placing summary.
+14. A program that doesn't ask for headers to be dropped builds unchanged, gets the same answers, and isn't noticeably slower or larger in memory.
 
 ## Other rules
-- A group has a row of its own, a header, which is all that's left of it when it's collapsed.
+- A group has a row of its own, a header, unless that's dropped. It's all that's left of a collapsed group, even one with a single member.
+- Whether lone headers are dropped is chosen when a collection is made, and is off unless asked for.
 - An item in a collapsed group has no row, and nor does an item or a header that a filter hides. An item's nearest row is then its group's header, if that's shown.
+- A dropped header has no row. Its nearest row is that of the group's one member, and so is the nearest row of any member that the filter hides.
+- "Builds unchanged" covers a program's code. Its own proofs may need rewording, if README.md says how.
 - The caller ranks a group's members, and ties are broken by key, as they are for groups.
 - A way to summarize a group is a summary of one item and an associative way to combine two summaries, so that an edit doesn't have to read its whole group.
 - A sum of floats isn't associative, so it needn't match a sum from scratch. The caller adds whole cents, or keeps a list as the summary.
