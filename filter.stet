@@ -87,7 +87,7 @@ fn Filter.add_group(
   @matches[key] = Tree.of_sorted(entries, rules)
   proof matches_are_indexed(self, key, group, items, rules)
   @match_count += entries.size
-  @reposition(key, group, none, rules.ranking)
+  @reposition(key, group, none, rules)
 }
 
 // Follows the putting of an item in a group, whose entry was `before`. The group has the item
@@ -111,7 +111,7 @@ fn Filter.put(
 
   if items.get(key) is some(replaced) { @remove(key, group_key, replaced.item, rules) }
   @add(key, group_key, item, rules)
-  @reposition(group_key, group, before, rules.ranking)
+  @reposition(group_key, group, before, rules)
 }
 
 // Indexes an item if it matches. Its group then has to be repositioned.
@@ -150,18 +150,18 @@ fn Filter.reposition(
   key: G,
   group: Group<K, R>,
   before: Entry<R.GroupRank, G, ()>?,
-  ranking: R,
+  rules: Rules<R>,
 ) {
   proved require @outline.is_valid(NoSummary {}) and @outline.get(key) == before
   proved require fits(@outline.rows() + 1 + (@shown_members(key, group)?.rows() else 0))
 
   claim @outline.is_valid(NoSummary {}) and @outline.keeps_entries_of(old @outline, except: key)
-  claim if (@shown_members(key, group)?.rows() else 1) > 0 { @outlines(key, group, ranking) }
-  claim if not @matches.has(key) { @outlines(key, none, ranking) }
-  claim every rules: Rules<R> { @has_sound_index(rules) == (old self).has_sound_index(rules) }
+  claim if (@shown_members(key, group)?.rows() else 1) > 0 { @outlines(key, group, rules) }
+  claim if not @matches.has(key) { @outlines(key, none, rules) }
+  claim @has_sound_index(rules) == (old self).has_sound_index(rules)
   claim @outline.rows() <= old @outline.rows() + 1 + (@shown_members(key, group)?.rows() else 0)
 
-  reposition(edit @outline, before, @outline_entry(key, group, ranking))
+  reposition(edit @outline, before, @outline_entry(key, group, rules))
 }
 
 // Returns the members that place a group, and that it shows if it's expanded, or none if it's
@@ -179,14 +179,14 @@ fn Filter.outline_entry(
   self,
   key: G,
   group: Group<K, R>,
-  ranking: R,
+  rules: Rules<R>,
 ) -> Entry<R.GroupRank, G, ()>? {
   proved require fits(1 + (@shown_members(key, group)?.rows() else 0))
-  claim if @outlines(key, group, ranking) or @outlines(key, none, ranking) {
+  claim if @outlines(key, group, rules) or @outlines(key, none, rules) {
     result == @outline.get(key)
   }
 
-  group_entry(key, try @shown_members(key, group), group.is_expanded, ranking)
+  group_entry(key, try @shown_members(key, group), group.is_expanded, rules)
 }
 
 // Says whether a shown group leaves this member out.

@@ -65,12 +65,12 @@ pub type Groups<K: Key + Ordered + Copy + Owned, G: Key + Ordered + Copy + Owned
   claim @outline.is_valid(NoSummary {})
   claim every key, group in @groups {
     @outline.get(key) is some(entry)
-      and spans_group(entry, key, group.members, group.is_expanded, @rules.ranking)
+      and spans_group(entry, key, group.members, group.is_expanded, @rules)
   }
   claim every key: G { @groups.has(key) or @outline.get(key) is none }
   // Each item and each visible row is counted once, so no count can overflow.
   claim @groups.values().sum(group => group.members.rows()) == @items.size
-  claim @groups.values().sum(group => group.shown_rows()) == @outline.rows()
+  claim @groups.values().sum(group => group.shown_rows(@rules)) == @outline.rows()
   // A filter has just the items that match, and the groups that they're in.
   claim if @filter is some(filter) { filter.follows(@items, @groups, @rules) }
   // Its settings never change.
@@ -89,7 +89,13 @@ type Group<K: Key + Ordered + Copy + Owned, R: Ranking> {
 type Members<K: Ordered + Copy + Owned, R: Ranking> = Tree<R.ItemRank, K, Rules<R>>
 type Outline<G: Ordered + Copy + Owned, R: Ranking> = Tree<R.GroupRank, G, NoSummary>
 
-type Rules<R: Ranking> { ranking: R }
+type Rules<R: Ranking> { ranking: R, drops_lone_headers: Bool }
+
+// Says whether a group that's shown has a header. A collapsed one always does, since that's all
+// that's left of it.
+fn Rules.has_header(self, member_count: Size, is_expanded: Bool) -> Bool {
+  not (@drops_lone_headers and is_expanded and member_count == 1)
+}
 
 Rules<R> is Combiner {
   fn combine(self, first: R.Summary, second: R.Summary) -> R.Summary {
@@ -103,17 +109,23 @@ NoSummary is Combiner {
   fn combine(self, _first: (), _second: ()) -> () { () }
 }
 
-// `starts_expanded` says whether a group shows its members when it first appears.
-pub fn Groups.new(take ranking: R, starts_expanded: Bool = true) -> Groups<K, G, R> {
+// `starts_expanded` says whether a group shows its members when it first appears. With
+// `drops_lone_headers`, an expanded group that has just one member to show has no header.
+pub fn Groups.new(
+  take ranking: R,
+  starts_expanded: Bool = true,
+  drops_lone_headers: Bool = false,
+) -> Groups<K, G, R> {
   claim result.item_count() == 0 and not result.has_filter()
   claim identical(result.rules.ranking, old ranking) and result.starts_expanded == starts_expanded
+  claim result.drops_lone_headers() == drops_lone_headers
 
   // A proof knows what a filter's test does from the functions that the program stores. With this
   // one, a program that never filters can still prove its own claims about rows.
   _ = matches_everything<R.Item>(_)
 
   Groups {
-    rules: Rules { ranking },
+    rules: Rules { ranking, drops_lone_headers },
     starts_expanded,
     items: Map(),
     groups: Map(),
@@ -123,6 +135,8 @@ pub fn Groups.new(take ranking: R, starts_expanded: Bool = true) -> Groups<K, G,
 }
 
 fn matches_everything<T>(_item: T) -> Bool { true }
+
+pub fn Groups.drops_lone_headers(self) -> Bool { @rules.drops_lone_headers }
 
 pub fn Groups.item_count(self) -> Size { @items.size }
 
@@ -207,7 +221,7 @@ pub fn Groups.match_count_in(self, group: G) -> Size? {
   filter.matches.get(group)?.rows() else 0
 }
 
-// Counts the groups that have a header.
+// Counts the groups that have rows, with a header or without.
 pub fn Groups.shown_group_count(self) -> Size {
   claim result == @shown_groups().size by { headers_are_counted(self) }
 
@@ -254,11 +268,16 @@ pub fn Groups.key_at(self, row: Int) -> RowKey<K, G>? {
   (group, offset) = @shown_outline().key_at(row)
   proof entry_is_found(@shown_outline(), @shown_outline().index_at(row))
   proof shown_group_is_sound(self, group)
-  if offset == 0 { return :group(group) }
-  members = @shown_members(group, @groups[group]) else panic("a group that has rows is shown")
-  (key, _) = members.key_at(offset - 1)
+
+  // A header that's never dropped can be returned without looking its group up.
+  if offset == 0 and not @rules.drops_lone_headers { return :group(group) }
+  found = @groups[group]
+  members = @shown_members(group, found) else panic("a group that has rows is shown")
+  header_rows = Int(@rules.has_header(members.rows(), found.is_expanded))
+  if offset < header_rows { return :group(group) }
+  (key, _) = members.key_at(offset - header_rows)
   proof members_have_one_row(self, group)
-  proof entry_is_found(members, offset - 1)
+  proof entry_is_found(members, offset - header_rows)
   :item(key)
 }
 
@@ -285,13 +304,13 @@ pub fn Groups.row_of(self, key: RowKey<K, G>) -> Size? {
   claim if result is some(row) { @view().get(row) == key } by { expected_row_has_key(self, key) }
 
   match key {
-    :group(group) => @header_row(group)
+    :group(group) => if @has_header(group) { @first_row(group) } else { none }
     :item(item) => @item_row(item)
   }
 }
 
-// Like `row_of`, but gives an item that's collapsed or filtered out the row of its group's header,
-// if that's shown, which is where a selection should go.
+// Like `row_of`, but gives a dropped header, or an item that's collapsed or filtered out, the first
+// row of its group, if that's shown, which is where a selection should go.
 pub fn Groups.nearest_row(self, key: RowKey<K, G>) -> Size? {
   claim if key is :item(item) and @group_of(item) is some(group) and not @is_visible(key) {
     result == @expected_row(:group(group))
@@ -300,12 +319,20 @@ pub fn Groups.nearest_row(self, key: RowKey<K, G>) -> Size? {
   }
 
   match key {
-    :group(group) => @header_row(group)
-    :item(item) => @item_row(item) else @header_row(try @group_of(item))
+    :group(group) => @first_row(group)
+    :item(item) => @item_row(item) else @first_row(try @group_of(item))
   }
 }
 
-fn Groups.header_row(self, group: G) -> Size? {
+fn Groups.has_header(self, group: G) -> Bool {
+  found = @groups.get(group) else return false
+  members = @shown_members(group, found) else return false
+  @rules.has_header(members.rows(), found.is_expanded)
+}
+
+// Returns the row of a group's header, or of its one member if that's dropped, or none if the group
+// isn't shown.
+fn Groups.first_row(self, group: G) -> Size? {
   claim result == @expected_row(:group(group)) and (result is not none) == @has_match(group)
   claim (result is not none) == (@shown(group) is not none)
 
@@ -313,8 +340,7 @@ fn Groups.header_row(self, group: G) -> Size? {
   proof key_is_found(@shown_outline(), group)
   found = try @groups.get(group)
   members = try @shown_members(group, found)
-  entry =
-    group_entry(group, members, found.is_expanded, @rules.ranking) else panic("no group is empty")
+  entry = group_entry(group, members, found.is_expanded, @rules) else panic("no group is empty")
   proof place_is_found(@shown_outline(), entry.place)
   @shown_outline().rows_before(entry.place)
 }
@@ -329,11 +355,12 @@ fn Groups.item_row(self, key: K) -> Size? {
   proof item_is_found(self, key)
   if @filter is some(filter) and filter.leaves_out(member.item) { return none }
   members = try @shown_members(member.group, group)
-  header = @header_row(member.group) else panic("a group that's shown has a header")
+  first = @first_row(member.group) else panic("a group that's shown has a row")
+  header_rows = Int(@rules.has_header(members.rows(), group.is_expanded))
   proof members_have_one_row(self, member.group)
   proof counts_are_small(self)
   proof filter_is_small(self)
-  header + 1 + members.rows_before(member_place(key, member.item, @rules.ranking))
+  first + header_rows + members.rows_before(member_place(key, member.item, @rules.ranking))
 }
 
 // Adds an item to a group, in place of any item in any group that has the same key.
@@ -347,12 +374,12 @@ pub fn Groups.put(edit self, key: K, group: G, take item: R.Item) {
   proof counts_are_small(self)
   proof filter_is_ready(self, group)
   spec start = self
-  spec other_rows = @outline.rows() - (@groups.get(group)?.shown_rows() else 0)
+  spec other_rows = @outline.rows() - (@groups.get(group)?.shown_rows(@rules) else 0)
   edit target =
     @groups.get_or_insert(group, Group { members: Tree.new(), is_expanded: @starts_expanded })
   spec count = target.members.rows() + Int(not @items.has(key))
-  before = target.outline_entry(group, @rules.ranking)
-  shown_before = @filter?.outline_entry(group, target, @rules.ranking)
+  before = target.outline_entry(group, @rules)
+  shown_before = @filter?.outline_entry(group, target, @rules)
   if @items.get(key) is some(replaced) {
     proof key_is_found(target.members, key)
     target.members.remove(member_place(key, replaced.item, @rules.ranking), @rules)
@@ -360,8 +387,10 @@ pub fn Groups.put(edit self, key: K, group: G, take item: R.Item) {
 
   target.members.insert(member_entry(key, item, @rules.ranking), @rules)
   prove target.members.rows() == count  // The group has only grown if the item is new.
-  reposition(edit @outline, before, target.outline_entry(group, @rules.ranking))
-  prove @outline.rows() == other_rows + target.shown_rows()  // No other group's rows have changed.
+  reposition(edit @outline, before, target.outline_entry(group, @rules))
+
+  // No other group's rows have changed.
+  prove @outline.rows() == other_rows + target.shown_rows(@rules)
   if edit @filter is some(filter) {
     filter.put(key, item, group, target, shown_before, @items, @rules)
   }
@@ -423,8 +452,8 @@ pub fn Groups.remove(edit self, key: K) -> R.Item? {
   Member { group, item } = take try @items.swap_remove(key)
   proof group_is_followed(old self, group)
   edit source = @groups.get(group) else panic("an item's group exists")
-  before = source.outline_entry(group, @rules.ranking)
-  shown_before = @filter?.outline_entry(group, source, @rules.ranking)
+  before = source.outline_entry(group, @rules)
+  shown_before = @filter?.outline_entry(group, source, @rules)
   proof key_is_found(source.members, key)
   spec count = source.members.rows() - 1
   source.members.remove(member_place(key, item, @rules.ranking), @rules)
@@ -433,10 +462,10 @@ pub fn Groups.remove(edit self, key: K) -> R.Item? {
     filter.remove(key, group, item, @rules)
     proof index_has_matches(filter, group, @items, @rules)
     prove filter.outline.rows() + filter.match_count + count < 1 << 40  // Far from overflowing.
-    filter.reposition(group, source, shown_before, @rules.ranking)
+    filter.reposition(group, source, shown_before, @rules)
   }
 
-  after = source.outline_entry(group, @rules.ranking)
+  after = source.outline_entry(group, @rules)
   prove if after is none {
     every _, member in @items { member.group != group }
   }
@@ -457,13 +486,11 @@ pub fn Groups.set_expanded(edit self, group: G, is_expanded: Bool) -> Bool {
   proof filter_is_small(self)
   proof group_is_followed(self, group)
   edit target = @groups.get(group) else return false
-  before = target.outline_entry(group, @rules.ranking)
-  shown_before = @filter?.outline_entry(group, target, @rules.ranking)
+  before = target.outline_entry(group, @rules)
+  shown_before = @filter?.outline_entry(group, target, @rules)
   target.is_expanded = is_expanded
-  reposition(edit @outline, before, target.outline_entry(group, @rules.ranking))
-  if edit @filter is some(filter) {
-    filter.reposition(group, target, shown_before, @rules.ranking)
-  }
+  reposition(edit @outline, before, target.outline_entry(group, @rules))
+  if edit @filter is some(filter) { filter.reposition(group, target, shown_before, @rules) }
 
   proof edit_is_followed(old self, @filter, @items, @groups, group)
   true
@@ -490,11 +517,11 @@ fn member_entry<K: Ordered + Copy + Owned, R: Ranking>(
 fn Group.outline_entry<K: Key + Ordered + Copy + Owned, R: Ranking, G: Ordered + Copy + Owned>(
   self,
   key: G,
-  ranking: R,
+  rules: Rules<R>,
 ) -> Entry<R.GroupRank, G, ()>? {
   proved require fits(1 + @members.rows())
 
-  group_entry(key, @members, @is_expanded, ranking)
+  group_entry(key, @members, @is_expanded, rules)
 }
 
 // Returns an outline's entry for a group with these members, or none if there aren't any.
@@ -502,12 +529,13 @@ fn group_entry<K: Ordered + Copy + Owned, R: Ranking, G: Ordered + Copy + Owned>
   key: G,
   members: Members<K, R>,
   is_expanded: Bool,
-  ranking: R,
+  rules: Rules<R>,
 ) -> Entry<R.GroupRank, G, ()>? {
   proved require fits(1 + members.rows())
 
-  place = Place.new(ranking.rank_group(try members.summary()), key)
-  Entry { place, rows: if is_expanded { 1 + members.rows() } else { 1 }, summary: () }
+  place = Place.new(rules.ranking.rank_group(try members.summary()), key)
+  header_rows = Int(rules.has_header(members.rows(), is_expanded))
+  Entry { place, rows: header_rows + (if is_expanded { members.rows() } else { 0 }), summary: () }
 }
 
 fn reposition<T: Ordered + Owned, G: Ordered + Copy + Owned>(

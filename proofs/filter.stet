@@ -50,12 +50,11 @@ spec fn Filter.indexes(self, group: G, items: Map<K, Member<G, R.Item>>, rules: 
 }
 
 // The outline has a current entry for the group if it's shown, and otherwise none.
-spec fn Filter.outlines(self, key: G, group: Group<K, R>?, ranking: R) -> Bool {
+spec fn Filter.outlines(self, key: G, group: Group<K, R>?, rules: Rules<R>) -> Bool {
   opaque
 
   if group is some(found) and @shown_members(key, found) is some(members) {
-    @outline.get(key) is some(entry)
-      and spans_group(entry, key, members, found.is_expanded, ranking)
+    @outline.get(key) is some(entry) and spans_group(entry, key, members, found.is_expanded, rules)
   } else {
     @outline.get(key) is none and not @matches.has(key)
   }
@@ -68,7 +67,7 @@ spec fn Filter.follows_group(
   items: Map<K, Member<G, R.Item>>,
   rules: Rules<R>,
 ) -> Bool {
-  @indexes(key, items, rules) and @outlines(key, group, rules.ranking)
+  @indexes(key, items, rules) and @outlines(key, group, rules)
 }
 
 // The index and the outline are up to date with every group.
@@ -269,7 +268,7 @@ spec fn Filter.is_put_of(
     and @keeps_groups_of(before, except: group_key)
     and @keeps_index_of(before, group_key, except: key)
     and identical(@entry(group_key, key), @entry_for(key, item, rules))
-    and @outlines(group_key, group, rules.ranking)
+    and @outlines(group_key, group, rules)
 }
 
 proof fn filter_is_ready<K: Key + Ordered + Copy + Owned, G: Key + Ordered + Copy + Owned, R: Ranking>(
@@ -278,7 +277,7 @@ proof fn filter_is_ready<K: Key + Ordered + Copy + Owned, G: Key + Ordered + Cop
 ) {
   claim if all.filter is some(filter) {
     filter.is_ready(group, all.items, all.rules)
-      and filter.outlines(group, all.groups.get(group), all.rules.ranking)
+      and filter.outlines(group, all.groups.get(group), all.rules)
       and (filter.matches.get(group)?.rows() else 0) <= all.items.size
   }
 
@@ -371,7 +370,7 @@ proof fn shown_group_is_sound<K: Key + Ordered + Copy + Owned, G: Key + Ordered 
     members.is_valid(all.rules)
       and members.rows() <= all.items.size
       and all.shown_outline().get(key) is some(entry)
-      and spans_group(entry, key, members, all.groups[key].is_expanded, all.rules.ranking)
+      and spans_group(entry, key, members, all.groups[key].is_expanded, all.rules)
   } else {
     all.shown_outline().get(key) is none
   }

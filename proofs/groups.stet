@@ -23,15 +23,19 @@ spec fn spans_group<K: Ordered + Copy + Owned, R: Ranking, G: Ordered + Copy + O
   key: G,
   members: Members<K, R>,
   is_expanded: Bool,
-  ranking: R,
+  rules: Rules<R>,
 ) -> Bool {
   members.summary() is some(summary)
-    and entry.place == Place.new(ranking.rank_group(summary), key)
-    and entry.rows == 1 + (if is_expanded { members.rows() } else { 0 })
+    and entry.place == Place.new(rules.ranking.rank_group(summary), key)
+    and entry.rows == rows_for(members.rows(), is_expanded, rules.drops_lone_headers)
 }
 
-spec fn Group.shown_rows(self) -> Int {
-  1 + (if @is_expanded { @members.rows() } else { 0 })
+spec fn rows_for(member_count: Int, is_expanded: Bool, drops_lone_headers: Bool) -> Int {
+  if not is_expanded or (drops_lone_headers and member_count == 1) { 1 } else { 1 + member_count }
+}
+
+spec fn Group.shown_rows(self, rules: Rules<R>) -> Int {
+  rows_for(@members.rows(), @is_expanded, rules.drops_lone_headers)
 }
 
 // Every item but `except` is as it was, and in the same group.

@@ -1,18 +1,7 @@
 // Examples of filtering an inbox, whose threads go newest first and their messages oldest first.
-import groups { FilterScope, Groups, Rank, Ranking }
+import groups { FilterScope }
 
-data Message { sent: Int, is_unread: Bool = false }
-
-type NewestFirst {}
-
-NewestFirst is Ranking {
-  fn summarize(self, message: Message) -> Int { message.sent }
-  fn combine(self, first: Int, second: Int) -> Int { max(first, second) }
-  fn rank_group(self, newest: Int) -> Rank<Int> { :descending(newest) }
-  fn rank_item(self, message: Message) -> Rank<Int> { :ascending(message.sent) }
-}
-
-type Inbox = Groups<Int, Text, NewestFirst>
+import ./messages { Inbox, Message, NewestFirst, is_sent_since, is_unread, mark, rows }
 
 fn sample() -> Inbox {
   var inbox = Inbox.new(NewestFirst {})
@@ -23,23 +12,6 @@ fn sample() -> Inbox {
   inbox.put(5, "rent", Message { sent: 15 })
   inbox.put(6, "trip", Message { sent: 5 })
   inbox
-}
-
-fn is_unread(message: Message) -> Bool { message.is_unread }
-fn is_sent_since(message: Message, start: Int) -> Bool { message.sent >= start }
-
-fn mark(edit inbox: Inbox, key: Int, unread: Bool) {
-  expect inbox.update(key, message => message.is_unread = unread)
-}
-
-// Writes a thread's name for a header, and a message's key for a message.
-fn rows(inbox: Inbox) -> Text {
-  inbox.keys_between(0, inbox.row_count())
-    .map(key => match key {
-      :group(thread) => "{thread}"
-      :item(message) => "{message}"
-    })
-    .join(", ")
 }
 
 test "a collection starts with no filter" {
