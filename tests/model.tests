@@ -139,11 +139,14 @@ fn mixed_position(score: Int, is_flagged: Bool) -> (Int, Int) {
   if score == 0 { (2, 0) } else if is_flagged { (0, score) } else { (1, -score) }
 }
 
+data Settings { sort_by: SortBy, starts_expanded: Bool, drops_lone_headers: Bool }
+
 data Record<K: Owned> { key: K, group: K, card: Card }
 
 data Model<K: Key + Ordered + Copy + Owned> {
   sort_by: SortBy,
   starts_expanded: Bool,
+  drops_lone_headers: Bool,
   records: List<Record<K>> = [],
   // What each group was last set to, since it appeared.
   expanded: Map<K, Bool> = Map(),
@@ -200,9 +203,9 @@ fn Model.summary(self, group: K) -> List<Digest>? {
 fn Model.rows(self) -> List<RowKey<K, K>> {
   var rows = List<RowKey<K, K>>()
   for group in @group_keys() {
-    rows.push(:group(group))
-    if not @is_expanded(group) { continue }
-    for record in @members(group) { rows.push(:item(record.key)) }
+    shown = if @is_expanded(group) { @members(group) } else { [] }
+    if not (@drops_lone_headers and shown.size == 1) { rows.push(:group(group)) }
+    for record in shown { rows.push(:item(record.key)) }
   }
 
   rows
@@ -210,8 +213,12 @@ fn Model.rows(self) -> List<RowKey<K, K>> {
 
 data Pair<K: Key + Ordered + Copy + Owned> { real: Groups<K, K, SortBy>, model: Model<K> }
 
-fn Pair.new(sort_by: SortBy, starts_expanded: Bool) -> Pair<K> {
-  Pair { real: Groups.new(sort_by, starts_expanded), model: Model { sort_by, starts_expanded } }
+fn Pair.new(settings: Settings) -> Pair<K> {
+  Settings { sort_by, starts_expanded, drops_lone_headers } = settings
+  Pair {
+    real: Groups.new(sort_by, starts_expanded, drops_lone_headers),
+    model: Model { sort_by, starts_expanded, drops_lone_headers },
+  }
 }
 
 fn Pair.put(edit self, key: K, group: K, card: Card) {
@@ -274,6 +281,7 @@ fn Pair.check(self) {
 
 // A filter changes none of these answers.
 fn Pair.check_contents(self) {
+  expect @real.drops_lone_headers() == @model.drops_lone_headers
   expect @real.item_count() == @model.records.size
   for record in @model.records {
     expect @real.get(record.key) == record.card and @real.group_of(record.key) == record.group
@@ -308,12 +316,14 @@ fn Pair.check_rows(self) {
   }
 
   for record in @model.records {
-    if rows.has(:item(record.key)) { continue }
     header = rows.find(:group(record.group))
-    expect @real.row_of(:item(record.key)) is none
-    expect @real.nearest_row(:item(record.key)) == header
+    nearest = header
+      else rows.find_where(key => key is :item(other) and @model.find(other)?.group == record.group)
     expect @real.row_of(:group(record.group)) == header
-    expect @real.nearest_row(:group(record.group)) == header
+    expect @real.nearest_row(:group(record.group)) == nearest
+    if rows.has(:item(record.key)) { continue }
+    expect @real.row_of(:item(record.key)) is none
+    expect @real.nearest_row(:item(record.key)) == nearest
   }
 }
 
@@ -344,21 +354,16 @@ fn check_steps<K: Key + Ordered + Copy + Owned>(
   }
 }
 
-test "it matches regrouping and sorting from scratch" (
-  sort_by: SortBy,
-  starts_expanded: Bool,
-  steps: List<Step>,
-) {
-  check_steps(Pair<Int>.new(sort_by, starts_expanded), steps, n => n)
+test "it matches regrouping and sorting from scratch" (settings: Settings, steps: List<Step>) {
+  check_steps(Pair<Int>.new(settings), steps, n => n)
 }
 
 test "it matches under a filter that's set from the start" (
-  sort_by: SortBy,
-  starts_expanded: Bool,
+  settings: Settings,
   search: Search,
   steps: List<Step>,
 ) {
-  var pair = Pair<Int>.new(sort_by, starts_expanded)
+  var pair = Pair<Int>.new(settings)
   pair.filter(search)
   check_steps(pair, steps, n => n)
 }
@@ -366,8 +371,8 @@ test "it matches under a filter that's set from the start" (
 // These aren't in order, and some differ only in case, in length or in how an accent is written.
 const names: List<Text> = ["ab", "", "a", "B", "9", "10", "\u{e9}", "e\u{301}"]
 
-test "it matches with text keys too" (sort_by: SortBy, starts_expanded: Bool, steps: List<Step>) {
-  check_steps(Pair<Text>.new(sort_by, starts_expanded), steps, n => names[n])
+test "it matches with text keys too" (settings: Settings, steps: List<Step>) {
+  check_steps(Pair<Text>.new(settings), steps, n => names[n])
 }
 
 // Generated lists are too short to build deep trees. The filter goes through `searches` in turn.
@@ -377,7 +382,8 @@ fn check_long_run<K: Key + Ordered + Copy + Owned>(
   searches: [Search?],
   name: fn(Int) -> K,
 ) {
-  var pair = Pair<K>.new(sort_by, starts_expanded: true), rng = random.new(1)
+  settings = Settings { sort_by, starts_expanded: true, drops_lone_headers: each(false, true) }
+  var pair = Pair<K>.new(settings), rng = random.new(1)
   for turn in 1..=2100 {
     key = name(rng.below(200))
     group = name(rng.below(group_count))
