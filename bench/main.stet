@@ -1,6 +1,6 @@
 // Times each call on a million items, in one huge group, in many small ones and in between. With an
 // argument, `matching_members` or `whole_groups`, it does so under a filter that half of them
-// match.
+// match. With `drop` as its last argument, it drops lone headers.
 import random
 
 import groups { FilterScope, Groups, Rank, Ranking }
@@ -25,9 +25,10 @@ fn time_calls(name: Str, call: fn(Int)) {
   Console.print("  {name}: {nanoseconds} ns")
 }
 
-fn run(group_count: Int, scope: FilterScope?) {
+fn run(group_count: Int, scope: FilterScope?, drops_lone_headers: Bool) {
   Console.print("{group_count.with_noun("group", "groups")}")
-  var inbox = Groups<Int, Int, NewestFirst>.new(NewestFirst {}), rng = random.new(1)
+  var inbox = Groups<Int, Int, NewestFirst>.new(NewestFirst {}, true, drops_lone_headers)
+  var rng = random.new(1)
   time_calls("put", key => inbox.put(key, rng.below(group_count), key))
   if scope is some(chosen) {
     start = Clock.monotonic()
@@ -55,6 +56,9 @@ fn run(group_count: Int, scope: FilterScope?) {
 }
 
 fn main() {
-  scope = Env.args().first().map(name => FilterScope.from_name(name) else panic("no such scope"))
-  for group_count in [1, 1000, item_count] { run(group_count, scope) }
+  var args = Env.args()
+  drops_lone_headers = args.last() == "drop"
+  if drops_lone_headers { _ = args.pop() }
+  scope = args.first().map(name => FilterScope.from_name(name) else panic("no such scope"))
+  for group_count in [1, 1000, item_count] { run(group_count, scope, drops_lone_headers) }
 }

@@ -2,7 +2,8 @@
 """Edits and lookups take logarithmic time under any filter, and setting one is like a sort.
 
 This counts each call's work with `stet eval --cost`, which doesn't depend on how busy the machine
-is, on a small collection and on one that's 64 times as large.
+is, on a small collection and on one that's 64 times as large. With the argument `drop`, the
+collections drop lone headers.
 """
 import json
 import subprocess
@@ -10,6 +11,8 @@ import sys
 from itertools import product
 
 SMALL, LARGE = 2500, 2500 * 64
+
+DROPS = "true" if sys.argv[1:] == ["drop"] else "false"
 
 # Between those sizes, the logarithm of the number of items or groups grows 1.5 to 1.8 times.
 MOST_GROWTH = 2.5
@@ -66,7 +69,8 @@ CALLS = {
 # The items arrive in order, which is the worst case for a tree that isn't kept balanced.
 FILLED = (
     "fn filled(size: Int, group_count: Int) -> Groups<Int, Int, NewestFirst> {"
-    " var inbox = Groups<Int, Int, NewestFirst>.new(NewestFirst {});"
+    " var inbox = Groups<Int, Int, NewestFirst>.new(NewestFirst {},"
+    f" drops_lone_headers: {DROPS});"
     " for key in 0..size { inbox.put(key, key % group_count, key) }; inbox }"
 )
 
