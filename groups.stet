@@ -223,7 +223,7 @@ pub fn Groups.match_count_in(self, group: G) -> Size? {
 
 // Counts the groups that have rows, with a header or without.
 pub fn Groups.shown_group_count(self) -> Size {
-  claim result == @shown_groups().size by { headers_are_counted(self) }
+  claim result == @shown_groups().size by { shown_groups_are_counted(self) }
 
   @filter?.matches.size else @groups.size
 }
@@ -268,6 +268,7 @@ pub fn Groups.key_at(self, row: Int) -> RowKey<K, G>? {
   (group, offset) = @shown_outline().key_at(row)
   proof entry_is_found(@shown_outline(), @shown_outline().index_at(row))
   proof shown_group_is_sound(self, group)
+  proof members_have_one_row(self, group)
 
   // A header that's never dropped can be returned without looking its group up.
   if offset == 0 and not @rules.drops_lone_headers { return :group(group) }
@@ -276,7 +277,6 @@ pub fn Groups.key_at(self, row: Int) -> RowKey<K, G>? {
   header_rows = Int(@rules.has_header(members.rows(), found.is_expanded))
   if offset < header_rows { return :group(group) }
   (key, _) = members.key_at(offset - header_rows)
-  proof members_have_one_row(self, group)
   proof entry_is_found(members, offset - header_rows)
   :item(key)
 }
@@ -313,7 +313,9 @@ pub fn Groups.row_of(self, key: RowKey<K, G>) -> Size? {
 // row of its group, if that's shown, which is where a selection should go.
 pub fn Groups.nearest_row(self, key: RowKey<K, G>) -> Size? {
   claim if key is :item(item) and @group_of(item) is some(group) and not @is_visible(key) {
-    result == @expected_row(:group(group))
+    result == @section_start(group)
+  } else if key is :group(group) {
+    result == @section_start(group)
   } else {
     result == @expected_row(key)
   }
@@ -325,15 +327,19 @@ pub fn Groups.nearest_row(self, key: RowKey<K, G>) -> Size? {
 }
 
 fn Groups.has_header(self, group: G) -> Bool {
+  claim result == @is_visible(:group(group))
+
+  proof shown_group_is_sound(self, group)
   found = @groups.get(group) else return false
   members = @shown_members(group, found) else return false
+  proof members_have_one_row(self, group)
   @rules.has_header(members.rows(), found.is_expanded)
 }
 
 // Returns the row of a group's header, or of its one member if that's dropped, or none if the group
 // isn't shown.
 fn Groups.first_row(self, group: G) -> Size? {
-  claim result == @expected_row(:group(group)) and (result is not none) == @has_match(group)
+  claim result == @section_start(group) and (result is not none) == @has_match(group)
   claim (result is not none) == (@shown(group) is not none)
 
   proof shown_group_is_sound(self, group)

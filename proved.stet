@@ -9,7 +9,8 @@ pub data Refused {}
 
 // Any call of any method, with any arguments.
 pub type Call<K: Owned, G: Owned, R: Ranking> =
-  | new(R, Bool)
+  | new(R, Bool, Bool)
+  | drops_lone_headers
   | put(K, G, R.Item)
   | update(K, R.Item, Refused?)
   | move(K, G)
@@ -34,7 +35,8 @@ fn make_call<K: Key + Ordered + Copy + Owned, G: Key + Ordered + Copy + Owned, R
   call: Call<K, G, R>,
 ) fails Refused {
   match call {
-    :new(ranking, starts_expanded) => all = Groups.new(ranking, starts_expanded)
+    :new(ranking, starts_expanded, drops) => all = Groups.new(ranking, starts_expanded, drops)
+    :drops_lone_headers => _ = all.drops_lone_headers()
     :put(key, group, item) => all.put(key, group, item)
     :update(key, item, refusal) => {
       var given = List<R.Item>()

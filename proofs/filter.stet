@@ -517,7 +517,7 @@ proof fn matches_are_counted<K: Key + Ordered + Copy + Owned, G: Key + Ordered +
   }
 }
 
-proof fn headers_are_counted<K: Key + Ordered + Copy + Owned, G: Key + Ordered + Copy + Owned, R: Ranking>(
+proof fn shown_groups_are_counted<K: Key + Ordered + Copy + Owned, G: Key + Ordered + Copy + Owned, R: Ranking>(
   all: Groups<K, G, R>,
 ) {
   spec keys = if all.filter is some(filter) { filter.matches.keys() } else { all.groups.keys() }

@@ -124,7 +124,7 @@ spec fn Groups.shown(self, group: G) -> Members<K, R>? {
   try @shown_members(group, try @groups.get(group))
 }
 
-// The groups that have headers, from the top.
+// The groups that have rows, from the top.
 pub spec fn Groups.shown_groups(self) -> [G] {
   @shown_outline().entries().map(entry => entry.place.key)
 }
@@ -135,36 +135,47 @@ pub spec fn Groups.shown_keys(self, group: G) -> [K] {
   members.entries().map(entry => entry.place.key)
 }
 
+// The group's header is dropped, since it would stand over just one member.
+pub spec fn Groups.is_lone(self, group: G) -> Bool {
+  @drops_lone_headers() and @is_expanded(group) == true and @shown_keys(group).size == 1
+}
+
 // Every row, from the top.
 pub spec fn Groups.view(self) -> [RowKey<K, G>] {
   @shown_groups().flat_map(group => @section(group))
 }
 
-// A group's header, and then its members if it's expanded.
+// A group's header unless that's dropped, and then its members if it's expanded.
 pub spec fn Groups.section(self, key: G) -> [RowKey<K, G>] {
   header = RowKey<K, G>.group(key)
   if @shown(key) is none { return [] }
   if @is_expanded(key) == false { return [header] }
-  [header] + @shown_keys(key).map(member => RowKey<K, G>.item(member))
+  members = @shown_keys(key).map(member => RowKey<K, G>.item(member))
+  if @is_lone(key) { members } else { [header] + members }
 }
 
 pub spec fn Groups.is_visible(self, key: RowKey<K, G>) -> Bool {
   match key {
-    :group(group) => @has_match(group)
+    :group(group) => @has_match(group) and not @is_lone(group)
     :item(item) => @is_kept(item) and @group_of(item) is some(group) and @is_expanded(group) == true
   }
+}
+
+// The row at which a group's section should start.
+pub spec fn Groups.section_start(self, group: G) -> Int? {
+  @shown_outline().start(try @shown_outline().index_of(group))
 }
 
 // The row that a key should have, from its indexes in the trees.
 pub spec fn Groups.expected_row(self, key: RowKey<K, G>) -> Int? {
   match key {
-    :group(group) => @shown_outline().start(try @shown_outline().index_of(group))
+    :group(group) => if @is_lone(group) { none } else { @section_start(group) }
     :item(item) => {
       member = try @items.get(item)
       group = try @groups.get(member.group)
       if not group.is_expanded { return none }
-      header = @shown_outline().start(try @shown_outline().index_of(member.group))
-      header + 1 + try (try @shown(member.group)).index_of(item)
+      start = try @section_start(member.group)
+      start + Int(not @is_lone(member.group)) + try (try @shown(member.group)).index_of(item)
     }
   }
 }
