@@ -3,7 +3,7 @@
 // of collection.
 import ./groups { FilterScope, Groups, Rank, Ranking, RowKey }
 
-part proofs/any_ranking, proofs/board, proofs/inbox, proofs/no_trace
+part proofs/any_ranking, proofs/board, proofs/inbox, proofs/lone_headers, proofs/no_trace
 
 pub data Refused {}
 

@@ -95,3 +95,9 @@ pub proof fn any_rows_follow_filter(all: AnyGroups, group: Int) {
   groups.shown_groups_are_in_order(all)
   groups.shown_keys_are_in_order(all, group)
 }
+
+pub proof fn any_drops_just_lone_headers(all: AnyGroups, group: Int, key: Int) {
+  claim has_company(all, group, key) and member_stands_in(all, group, key)
+
+  only_lone_headers_are_dropped(all, group, key)
+}

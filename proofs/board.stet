@@ -142,3 +142,9 @@ pub proof fn project_is_placed_by_most_urgent_kept(board: Board, name: Text) {
     board.is_kept(title) and is_due_at(board, name, title, parts[i].due)
   }
 }
+
+pub proof fn board_drops_just_lone_headers(board: Board, group: Text, key: Text) {
+  claim has_company(board, group, key) and member_stands_in(board, group, key)
+
+  only_lone_headers_are_dropped(board, group, key)
+}

@@ -439,3 +439,21 @@ proof fn expected_row_has_key<K: Key + Ordered + Copy + Owned, G: Key + Ordered 
     section_is_in_view(all, index, row - all.shown_outline().start(index))
   }
 }
+
+pub proof fn lone_member_starts_section<K: Key + Ordered + Copy + Owned, G: Key + Ordered + Copy + Owned, R: Ranking>(
+  all: Groups<K, G, R>,
+  group: G,
+) {
+  claim if all.is_lone(group) {
+    all.section_start(group) is some(row)
+      and all.expected_row(:item(all.shown_keys(group)[0])) == row
+      and all.view().get(row) == :item(all.shown_keys(group)[0])
+  }
+
+  shown_group_is_sound(all, group)
+  key_is_found(all.shown_outline(), group)
+  if all.is_lone(group) and all.shown(group) is some(members) {
+    entry_is_found(members, 0)
+    expected_row_has_key(all, :item(all.shown_keys(group)[0]))
+  }
+}

@@ -170,3 +170,9 @@ proof fn match_is_unread(inbox: Inbox, thread: Int) {
     }
   }
 }
+
+pub proof fn inbox_drops_just_lone_headers(inbox: Inbox, group: Int, key: Int) {
+  claim has_company(inbox, group, key) and member_stands_in(inbox, group, key)
+
+  only_lone_headers_are_dropped(inbox, group, key)
+}

@@ -155,3 +155,43 @@ test "a filter leaves no trace, even on a summary that depends on the order of p
   expect filtered.keys_between(0, 99) == plain.keys_between(0, 99)
   for group in 0..2 { expect filtered.summary(group) == plain.summary(group) }
 }
+
+test "dropping headers changes nothing else, even if a summary depends on the order of past edits" (
+  steps: List<(u8, (u8, u8)?, FilterScope?, Bool?)>,
+) {
+  var plain = Groups<Int, Int, Bracketed>.new(Bracketed {})
+  var dropping = Groups<Int, Int, Bracketed>.new(Bracketed {}, drops_lone_headers: true)
+  for (key, placed, scope, is_expanded) in steps {
+    take_step(edit plain, key % 12, placed, scope, is_expanded)
+    take_step(edit dropping, key % 12, placed, scope, is_expanded)
+
+    rows = plain.keys_between(0, 99)
+    expect dropping.keys_between(0, 99) == rows.filter(row => {
+      :group(group) = row else return true
+      rows.count(other => other is :item(item) and plain.group_of(item) == group) != 1
+    })
+
+    expect dropping.group_keys() == plain.group_keys()
+    expect dropping.shown_group_count() == plain.shown_group_count()
+    for group in 0..4 {
+      expect dropping.summary(group) == plain.summary(group)
+      expect dropping.placing_summary(group) == plain.placing_summary(group)
+    }
+  }
+}
+
+fn take_step(
+  edit all: Groups<Int, Int, Bracketed>,
+  key: Int,
+  placed: (u8, u8)?,
+  scope: FilterScope?,
+  is_expanded: Bool?,
+) {
+  if scope is some(chosen) { all.set_filter(is_multiple(_, 1 + key % 3), chosen) }
+  if is_expanded is some(chosen) { _ = all.set_expanded(key % 4, chosen) }
+  if placed is some((group, amount)) {
+    all.put(key, group % 4, amount)
+  } else {
+    _ = all.remove(key)
+  }
+}
