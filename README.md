@@ -1,5 +1,5 @@
 # groups
-A Stet package for a keyed collection of groups that are ordered by a summary of their members, such as threads by their newest message. As items are added, edited, moved or removed, it refreshes the summary and repositions the group. Each group has a header row, followed by its members if it's expanded, and you can find the row for a key or the key at a row. The rows can be filtered, as for "unread only" or a search box.
+A Stet package for a keyed collection of groups that are ordered by a summary of their members, such as threads by their newest message. As items are added, edited, moved or removed, it refreshes the summary and repositions the group. Each group has a header row, followed by its members if it's expanded, and you can find the row for a key or the key at a row. The rows can be filtered, as for "unread only" or a search box, and the header over a single member can be dropped.
 
 ## Using it
 Add it to your program with `stet add DIR local/groups`, where DIR is this folder. Then write a `Ranking`, which says how to summarize and sort.
@@ -48,7 +48,8 @@ demo/main.stet is a whole program, a task board. Run it with `stet run demo/main
 
 | Call | What it does |
 |-|-|
-| `new(ranking, starts_expanded: true)` | Makes an empty collection, and says how new groups start. |
+| `new(ranking, starts_expanded: true, drops_lone_headers: false)` | Makes an empty collection, and says how new groups start, and whether to drop the header over a single member. |
+| `drops_lone_headers()` | Says whether it drops those headers. |
 | `put(key, group, item)` | Adds an item, or replaces the one with that key. |
 | `update(key, change)`, `move(key, group)` | Edit or move an item, or return false if there's none. |
 | `remove(key)` | Removes an item and returns it. |
@@ -59,8 +60,8 @@ demo/main.stet is a whole program, a task board. Run it with `stet run demo/main
 | `item_count()`, `group_count()`, `row_count()` | Count items, groups or visible rows. |
 | `key_at(row)` | Returns `:group(key)` or `:item(key)`. Rows count from 0. |
 | `keys_between(start, end)` | Returns the keys of the rows in `start..end` that exist, for a scrolling list. |
-| `row_of(:group(key))`, `row_of(:item(key))` | Returns a row, or none for an item in a collapsed group, or for what a filter hides. |
-| `nearest_row(…)` | The same, but gives a hidden item its header's row, if that's shown. |
+| `row_of(:group(key))`, `row_of(:item(key))` | Returns a row, or none for an item in a collapsed group, for what a filter hides, or for a dropped header. |
+| `nearest_row(…)` | The same, but gives a hidden item or a dropped header the first row of its group, if that's shown. |
 
 A lookup of something that doesn't exist returns none. Edits and row lookups take logarithmic time, however large a group is, as long as its summary doesn't grow with it. `update` and `move` also copy the item, so keep a large body in a `Frozen`. With a million items, bench/main.stet measured an average of under 10 µs for each, and about 200 MB in all.
 
@@ -110,13 +111,41 @@ test "a search shows the messages that it finds, or their whole threads" {
 | `clear_filter()`, `has_filter()` | Clear the filter, or say whether there is one. |
 | `match_count()` | Counts the matching items, even in collapsed groups. With no filter, every item matches. |
 | `match_count_in(group)` | The same for one group, which is 0 if it's hidden, and none if it doesn't exist. |
-| `shown_group_count()` | Counts the groups that have a header. |
+| `shown_group_count()` | Counts the groups that have rows, with a header or without. |
 | `placing_summary(group)` | Returns the summary that places a shown group, or none for any other. |
 
 Setting a filter tests every item, and grows like a sort. Edits and lookups stay logarithmic, even if an edit makes a huge group appear. With a million items of which half matched, bench/main.stet measured 0.1 to 0.8 s to set one, with more for more groups, about 10 µs or less for an edit, and 80 MB more. A collection with no filter keeps nothing extra for its items or groups.
 
+## Dropping the header over a single member
+With `drops_lone_headers: true`, a group that has just one member to show takes one row, which is that member's. This goes on from the examples above.
+
+```stet
+test "a thread with one message to show has no header" {
+  var inbox = Groups<Int, Text, NewestFirst>.new(NewestFirst {}, drops_lone_headers: true)
+  inbox.put(1, "lunch", Message { sent: 10, text: "Noon on Friday?" })
+  inbox.put(2, "rent", Message { sent: 20, text: "It's due on Friday." })
+  inbox.put(3, "lunch", Message { sent: 30, text: "Yes!" })
+  expect inbox.keys_between(0, 9) == [:group("lunch"), :item(1), :item(3), :item(2)]
+  expect inbox.row_of(:group("rent")) is none and inbox.nearest_row(:group("rent")) == 3
+
+  // A search finds one message in each thread. The reply that it hides is nearest to lunch's hit.
+  inbox.set_filter(has_word(_, "Friday"), :matching_members)
+  expect inbox.keys_between(0, 9) == [:item(2), :item(1)]
+  expect inbox.nearest_row(:item(3)) == 1 and inbox.shown_group_count() == 2
+
+  // A second hit brings rent's header back.
+  inbox.put(4, "rent", Message { sent: 40, text: "I'll pay on Friday." })
+  expect inbox.keys_between(0, 9) == [:group("rent"), :item(2), :item(4), :item(1)]
+}
+```
+
+- **Under a filter, the members that count are those that the scope shows:** the matching ones, or all of them.
+- **Only the rows change.** The group keeps its place and its placing summary, and still counts as shown.
+- **A collapsed group keeps its header,** even with one member, since collapsing hides its members. So with `starts_expanded: false`, a group has a header until it's expanded.
+- **A member's row may follow another group's rows,** with no header between them. To draw it differently, as without an indent, see whether `row_of(:group(…))` is none for its `group_of`.
+
 ## What's proved
-Generic code is proved for particular types, and not for yours. proved.stet has three collections, and each is proved for any contents, any arguments and any filter or none. A filter's test is whether an item is in some set, which stands for any test that doesn't panic.
+Generic code is proved for particular types, and not for yours. proved.stet has three collections, and each is proved for any contents, any arguments and any filter or none, whether or not it drops lone headers. A filter's test is whether an item is in some set, which stands for any test that doesn't panic.
 
 | Collection | Keys | Ranks |
 |-|-|-|
@@ -127,23 +156,25 @@ Generic code is proved for particular types, and not for yours. proved.stet has 
 For all three:
 - Groups are in the order of their summaries' ranks, members are in the order of their own, and ties are broken by key.
 - A group is listed exactly when some item is in it, and it lists exactly those items.
-- A group has a header exactly when one of its members matches. It shows its matching members, or all of them, as the scope says, and in their usual order. Headers are in the order of their placing summaries' ranks, with ties broken by key.
-- The rows are each shown group's header, followed by the members that it shows if it's expanded. Every visible key has a row that leads back to it, and every row has a key that leads back to it.
+- A group is shown exactly when one of its members matches. It shows its matching members, or all of them, as the scope says, and in their usual order. Shown groups are in the order of their placing summaries' ranks, with ties broken by key.
+- The rows are each shown group's header, unless that's dropped, followed by the members that it shows if it's expanded. Every visible key has a row that leads back to it, and every row has a key that leads back to it.
+- A header is dropped exactly when that was asked for, and its group is expanded and has one member to show. That member's row is then the nearest for the header, and for each of the group's members.
 - The counts of matching items and of groups shown are right.
 - Filtering loses nothing. Setting or clearing a filter changes nothing else, and no other call changes the filter. Any call leaves the same items, groups, summaries and collapsed groups with a filter as without.
 - `put`, `move` and `remove` do what the table of calls says. They and `update` leave every other item alone, and don't expand or collapse a group. `set_expanded` changes just its own group.
 - `update` edits a copy of the current item once, and stores the result. If the edit fails, nothing changes. That's proved for edits that replace the item or fail, and on the inbox for marking a message read.
 - Every call returns, and none panics, unless it runs out of memory or stack.
 
-For the inbox and the board, whose `combine` is associative, a group's summary is what combining its current members from first to last gives. So a thread is dated by its newest message, and a project by its most urgent task. The same goes for a placing summary and the members that its group shows, so the rows are those from filtering, regrouping and sorting from scratch.
+For the inbox and the board, whose `combine` is associative, a group's summary is what combining its current members from first to last gives. So a thread is dated by its newest message, and a project by its most urgent task. The same goes for a placing summary and the members that its group shows, so the rows are those from filtering, regrouping and sorting from scratch, in the same order whether or not headers are dropped.
 
 For the third, the trees that hold the groups, their members and a filter's matches are proved to have logarithmic height. That's under 70 levels, and a call's recursion only goes down them.
 
 ## What's only tested or checked
 - **Other types.** The tests compare every call with a plain list that's filtered, regrouped and sorted from scratch, with Int and Text keys, tuple ranks, `:last` and mixed directions. One adds the package to a new program and releases it.
 - **The numbers that `item_count` and `group_count` return** are only tested.
-- **A summary whose `combine` isn't associative** still has each current member once, and in order. That's only tested.
-- **Logarithmic time** is only tested. test/growth.py counts the work of each edit and lookup with 2,500 items and with 160,000, with each scope and with no filter, and the work of setting a filter. test/huge_thread.sh shows and hides a million rows 100,000 times. The time is an average, since a `put` now and then has to grow a hash table, which took about 20 ms at half a million items. The times and the memory above were measured by hand.
+- **A summary whose `combine` isn't associative** still has each current member once, and in order, and is the same whether or not headers are dropped. That's only tested.
+- **Logarithmic time** is only tested. test/growth.py counts the work of each edit and lookup with 2,500 items and with 160,000, with each scope and with no filter, with lone headers and without, and the work of setting a filter. test/huge_thread.sh shows and hides a million rows 100,000 times. The time is an average, since a `put` now and then has to grow a hash table, which took about 20 ms at half a million items. The times and the memory above were measured by hand.
 - **The package's own checks still run.** `stet add` reports 7 calls of `panic` and 20 unproved guards, since it doesn't use the proofs. Some of the guards are on the depth of the stack. The panics and the other guards are proved never to fail for the three collections above. A program that says `must not panic` can't be released with this package, but one that says `must only panic explicitly` can.
 - **Nothing checks your `Ranking`,** either that `combine` is associative or that it doesn't panic, and nor does anything check a filter's test. If either panics during an edit, as on an overflow, the edit may be half made, so don't go on using that collection.
 - **Your own claims about rows** have to allow for a filter if your program stores any function from an item to a Bool, so they may need `require not inbox.has_filter()`. Otherwise they don't, which slow/own_claims.sh checks. Write one about an item's row as `if inbox.row_of(:item(key)) returns row { … }`.
+- **Your own claims that need a header,** such as that a group's `row_of` isn't none, or that an item's row is below its header's, have to allow for a dropped one, even if your program never asks for that. Add `require not inbox.drops_lone_headers()` to the function that makes the claim. slow/own_claims.sh checks that too.

@@ -36,7 +36,7 @@ pub trait Ranking: Copy + Owned {
   rank_item(self, item: Self.Item) -> Rank<Self.ItemRank> uses nothing
 }
 
-// What a row shows: a group's header, or one of the members that are listed below it.
+// What a row shows: a group's header, or one of its members.
 pub type RowKey<K, G> = group(G) | item(K)
 
 // What a filter shows of a group that has a matching member. It hides any other group.

@@ -1,6 +1,7 @@
 #!/bin/sh
 # A program that never filters can prove its own claims about rows, without saying that there's no
-# filter. It has to prove the package's claims for its own types too, which takes a minute or so.
+# filter. Only a claim that needs a header has to say that none is dropped, as README.md tells it to.
+# It has to prove the package's claims for its own types too, which takes a minute or so.
 set -eu
 
 package=$PWD
@@ -24,7 +25,7 @@ pub NewestFirst is Ranking {
 }
 
 fn deliver(edit inbox: Groups<Int, Int, NewestFirst>, key: Int, thread: Int) {
-  claim inbox.get(key) == 5 and inbox.row_of(:group(thread)) is not none
+  claim inbox.get(key) == 5
   claim if inbox.is_expanded(thread) == true and inbox.row_of(:item(key)) returns row {
     row is not none
   }
@@ -32,9 +33,17 @@ fn deliver(edit inbox: Groups<Int, Int, NewestFirst>, key: Int, thread: Int) {
   inbox.put(key, thread, 5)
 }
 
+fn deliver_under_header(edit inbox: Groups<Int, Int, NewestFirst>, key: Int, thread: Int) {
+  require not inbox.drops_lone_headers()
+  claim inbox.row_of(:group(thread)) is not none
+
+  inbox.put(key, thread, 5)
+}
+
 fn main() {
   var inbox = Groups<Int, Int, NewestFirst>.new(NewestFirst {})
   deliver(edit inbox, 1, Env.args().size)
+  deliver_under_header(edit inbox, 2, Env.args().size)
 }
 END
 

@@ -13,4 +13,4 @@ rm -f src/*.tests
 sed -n '/^```stet$/,/^```$/p' "$package/README.md" | sed 's/^```.*//' > src/main.stet
 echo 'fn main() {}' >> src/main.stet
 stet test > tested.txt 2>&1 || { cat tested.txt; exit 1; }
-grep '2 tests passed' tested.txt
+grep '3 tests passed' tested.txt
