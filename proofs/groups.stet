@@ -451,7 +451,6 @@ pub proof fn lone_member_starts_section<K: Key + Ordered + Copy + Owned, G: Key 
   }
 
   shown_group_is_sound(all, group)
-  key_is_found(all.shown_outline(), group)
   if all.is_lone(group) and all.shown(group) is some(members) {
     entry_is_found(members, 0)
     expected_row_has_key(all, :item(all.shown_keys(group)[0]))

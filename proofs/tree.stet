@@ -263,12 +263,6 @@ pub proof fn kept_entries_are_found<T: Ordered + Owned, K: Ordered + Copy + Owne
   }
 
   keys_are_listed(kept)
-  prove every key: K {
-    identical(kept.get(key), if keeps(key) { all.get(key) } else { none })
-  } by {
-    key_is_found(all, key)
-    key_is_found(kept, key)
-  }
 }
 
 pub spec fn is_associative<C: Combiner>(combiner: C) -> Bool {
