@@ -158,7 +158,7 @@ fn Filter.reposition(
   claim @outline.is_valid(NoSummary {}) and @outline.keeps_entries_of(old @outline, except: key)
   claim if (@shown_members(key, group)?.rows() else 1) > 0 { @outlines(key, group, rules) }
   claim if not @matches.has(key) { @outlines(key, none, rules) }
-  claim @has_sound_index(rules) == (old self).has_sound_index(rules)
+  claim every other: Rules<R> { @has_sound_index(other) == (old self).has_sound_index(other) }
   claim @outline.rows() <= old @outline.rows() + 1 + (@shown_members(key, group)?.rows() else 0)
 
   reposition(edit @outline, before, @outline_entry(key, group, rules))
