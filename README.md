@@ -145,29 +145,34 @@ test "a thread with one message to show has no header" {
 - **A member's row may follow another group's rows,** with no header between them. To draw it differently, as without an indent, see whether `row_of(:group(…))` is none for its `group_of`.
 
 ## What's proved
-Generic code is proved for particular types, and not for yours. proved.stet has three collections, and each is proved for any contents, any arguments and any filter or none, whether or not it drops lone headers. A filter's test is whether an item is in some set, which stands for any test that doesn't panic.
+The proofs are for the three sample collections in proved.stet, and not for your own types or `Ranking`.
 
 | Collection | Keys | Ranks |
 |-|-|-|
 | An inbox | Int | Ints, with groups descending and members ascending |
 | A task board | Text | Ints, ascending, and `:last` for no deadline |
-| Any Ranking, given as tables of its answers | Int | Tuples of a float and an Int, in any mix of directions, with NaNs and `:last`. Its `combine` needn't be associative |
+| Int items and summaries, under any `Ranking` that doesn't panic | Int | Tuples of a float and an Int, in any mix of directions, with NaNs and `:last`. Its `combine` needn't be associative |
+
+Each is proved for any contents, with lone headers dropped or not, and with no filter or any filter whose test doesn't panic. `update` is proved just for edits that replace the item or fail, and on the inbox for marking a message read.
 
 For all three:
-- Groups are in the order of their summaries' ranks, members are in the order of their own, and ties are broken by key.
+- Groups are in the order of their summaries' ranks, and members are in the order of their own ranks. Ties are broken by key.
 - A group is listed exactly when some item is in it, and it lists exactly those items.
 - A group is shown exactly when one of its members matches. It shows its matching members, or all of them, as the scope says, and in their usual order. Shown groups are in the order of their placing summaries' ranks, with ties broken by key.
 - The rows are each shown group's header, unless that's dropped, followed by the members that it shows if it's expanded. Every visible key has a row that leads back to it, and every row has a key that leads back to it.
-- A header is dropped exactly when that was asked for, and its group is expanded and has one member to show. That member's row is then the nearest for the header, and for each of the group's members.
+- A header is dropped exactly when you asked for that, and its group is expanded and has one member to show. `nearest_row` then gives that member's row, for the header and for any member that the filter hides.
 - The counts of matching items and of groups shown are right.
-- Filtering loses nothing. Setting or clearing a filter changes nothing else, and no other call changes the filter. Any call leaves the same items, groups, summaries and collapsed groups with a filter as without.
+- Filtering loses nothing. Any call leaves the same items, groups, summaries and collapsed groups with a filter as without. Only `set_filter` and `clear_filter` change the filter.
 - `put`, `move` and `remove` do what the table of calls says. They and `update` leave every other item alone, and don't expand or collapse a group. `set_expanded` changes just its own group.
-- `update` edits a copy of the current item once, and stores the result. If the edit fails, nothing changes. That's proved for edits that replace the item or fail, and on the inbox for marking a message read.
+- `update` edits a copy of the current item once, and stores the result. If the edit fails, nothing changes.
 - Every call returns, and none panics, unless it runs out of memory or stack.
 
-For the inbox and the board, whose `combine` is associative, a group's summary is what combining its current members from first to last gives. So a thread is dated by its newest message, and a project by its most urgent task. The same goes for a placing summary and the members that its group shows, so the rows are those from filtering, regrouping and sorting from scratch, in the same order whether or not headers are dropped.
+For the inbox and the board, whose `combine` is associative:
+- A group's summary is what combining its current members from first to last gives. So a thread is dated by its newest message, and a project by its most urgent task.
+- A placing summary is made in the same way, from the members that the scope shows.
+- So the rows are those from filtering, regrouping and sorting from scratch, in the same order whether or not headers are dropped.
 
-For the third, the trees that hold the groups, their members and a filter's matches are proved to have logarithmic height. That's under 70 levels, and a call's recursion only goes down them.
+For the collection of Int items, the trees inside it have logarithmic height, which is always under 70 levels. That keeps a call from needing much stack. How long a call takes is only tested.
 
 ## What's only tested or checked
 - **Other types.** The tests compare every call with a plain list that's filtered, regrouped and sorted from scratch, with Int and Text keys, tuple ranks, `:last` and mixed directions. One adds the package to a new program and releases it.
