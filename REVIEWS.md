@@ -1,5 +1,24 @@
 # Reviews
 
+## 2027-01-08, of 2b5f8eb
+**No bug was found.** This is a second review of the same code, so it looked where the one below didn't.
+
+### What was tried
+All of it was through programs that add the package.
+- **Other kinds of build:** 198,000 random steps were compared with a separate model that works from scratch, and all agreed, in a development build, a plain build, a release, JavaScript and Wasm. A small web page that keeps an inbox in a var showed the right rows after each click.
+- **Other types, in those same runs:** items and summaries that are optionals, nested optionals, `()`, Sets, recursive variants and stored functions. Keys and ranks included Dates, UUIDs, Decimals, Chars, i128s, integers around 2^53, and text that has NULs or sorts differently in UTF-16. Some steps passed the collection its own items, summaries and group keys.
+- **Sharing:** 50 `Frozen` versions kept for undo were unchanged by later edits. Copies edited on several cores gave the same rows as on one, and so did 16 callers putting into one locked, filtered collection. The compiler refuses an `update` whose closure reads the collection.
+- **Long use:** memory peaked at 82 MB after 100,000 steps and after 5 million, with the filter replaced every 1,000. Edits were no slower after 2 million removals and puts with 200-byte keys, and setting a filter took under 1 µs once 400,000 items had shrunk to 6.
+- **Against the versions before filters (507d781) and before dropped headers (0933f6e):** a program that uses neither got the same answers in the same memory, with under 3% more instructions. One that stores or passes `new` as a function of two arguments still builds.
+- **A program's own claims:** 13 about rows, headers and edits were proved both before dropped headers and now, with just the `require` lines that README.md gives. Six were also tried with float ranks, and with tuple keys and ranks, and were proved.
+
+**Not seen:** what a page holds after a filter's test panics in the middle of an edit. A page test stops at the panic, and there was no browser to try it in.
+
+### For the owner to decide
+The three questions below are still open. This is one more gap that README.md names.
+
+4. **Is a list good enough as the summary for a sum of floats or a median?** README.md recommends one, and says that each edit then takes time in proportion to its group. There's no way to load many items at once, so filling a group takes quadratic time. Putting 100,000 members in one group took 13 s for a sum and 72 s for a median, where 400,000 puts with a plain summary took under a second. `row_of` and `nearest_row` grow with the group too, which that advice doesn't mention, though the paragraph under the table of calls allows it. With that median, each took 0.6 ms, and `key_at` took under 1 µs.
+
 ## 2027-01-08, of d831bc6
 **No bug was found.**
 
