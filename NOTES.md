@@ -1,7 +1,7 @@
 # Notes
 
 ## Open questions
-- **Should a collapsed group with one member drop its header too?** The ticket says that a group with one member to show takes that member's row, and doesn't mention collapsing. Rule 6 says that collapsing hides a group's members, so we kept that: a collapsed group shows no member, and its one row is its header. Once it's expanded, it has no header to collapse it by, though `set_expanded` still does.
+None.
 
 ## Rules that must always hold
 Only the second half of rules 1, 2 and 10 needs an associative `combine`. The rest hold for any Ranking.
