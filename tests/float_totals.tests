@@ -1,4 +1,7 @@
 // Totals of floats, made as README.md says to make them.
+import big { Integer }
+import random
+
 import groups { FilterScope, Groups, Rank, Ranking }
 
 data Payment { day: Int, amount: F64 }
@@ -70,3 +73,122 @@ fn tenths(count: Int) -> Accounts {
 }
 
 test "10,000 tenths total exactly 1,000" { expect total(tenths(10_000), "a") == 1000.0 }
+
+// Every finite float is a whole number of 2^-1074ths, so this adds them with no rounding.
+fn total_from_scratch(amounts: [F64]) -> F64 {
+  unbounded = amounts.filter(amount => not amount.is_finite())
+  if not unbounded.is_empty() { return unbounded.sum() }
+
+  var sum = Integer.from_int(0)
+  for amount in amounts {
+    (fraction, exponent) = amount.frexp()
+    digits = Integer.from_float(fraction.ldexp(53)) else panic("the amount is finite")
+    sum = sum.add(digits.shl(exponent + 1074).shr(53))
+  }
+
+  sum.divide_to_float(Integer.from_int(1).shl(1074)) else (F64(sum.sign()) * F64.infinity())
+}
+
+// Between them, these cancel, swallow each other, round to even, overflow and aren't numbers.
+const awkward: List<F64> = [
+  0.0,
+  0.1,
+  0.2,
+  0.3,
+  0.6,
+  1.0,
+  3.0,
+  1e16,
+  1e100,
+  5e-324,
+  F64.epsilon() / 2.0,
+  F64.max_value(),
+  F64.infinity(),
+  F64.nan(),
+]
+
+type Key = Int where 0 <= it < 16
+type Name = a | b | c
+
+type Step =
+  | put(Key, Name, F64)
+  | remove(Key)
+  | move(Key, Name)
+  | filter(F64, FilterScope)
+  | clear_filter
+
+data Model { payments: Map<Int, (Text, F64)> = Map(), filter: (F64, FilterScope)? = none }
+
+fn Model.amounts(self, name: Str) -> List<F64> {
+  @payments.values().filter(payment => payment.0 == name).map(payment => payment.1)
+}
+
+fn Model.placing_amounts(self, name: Str) -> List<F64> {
+  (limit, scope) = @filter else return @amounts(name)
+  matching = @amounts(name).filter(amount => amount > limit)
+  if scope == :whole_groups and not matching.is_empty() { @amounts(name) } else { matching }
+}
+
+// Checks the totals and the order of the groups that have some amounts.
+fn check_order(order: [Text], total_of: fn(Str) -> F64?, amounts_of: fn(Str) -> List<F64>) {
+  names = Name.all.map(name => "{name}").filter(name => not amounts_of(name).is_empty())
+  for name in names {
+    exact = total_from_scratch(amounts_of(name))
+    expect total_of(name) is some(found) and (found == exact or (found.is_nan() and exact.is_nan()))
+  }
+
+  expect order == names.sorted_by(name => {
+    exact = total_from_scratch(amounts_of(name))
+    if exact.is_nan() { (1, 0.0, name) } else { (0, -exact, name) }
+  })
+}
+
+fn check_steps(steps: [Step]) {
+  var accounts = Accounts.new(HighestTotal {}), model = Model {}
+  for step in steps {
+    match step {
+      :put(key, name, amount) => {
+        pay(edit accounts, key, name.name, amount)
+        model.payments[key] = (name.name, amount)
+      }
+      :remove(key) => _ = (accounts.remove(key), model.payments.swap_remove(key))
+      :move(key, name) => if accounts.move(key, name.name) { model.payments[key].0 = name.name }
+      :filter(limit, scope) => {
+        accounts.set_filter(is_over(_, limit), scope)
+        model.filter = (limit, scope)
+      }
+      :clear_filter => {
+        accounts.clear_filter()
+        model.filter = none
+      }
+    }
+
+    headers = accounts.keys_between(0, accounts.row_count())
+      .filter_map(row => if row is :group(name) { some(name) } else { none })
+    check_order(accounts.group_keys(), name => total(accounts, name), name => model.amounts(name))
+    check_order(headers, name => placing_total(accounts, name), name => model.placing_amounts(name))
+  }
+}
+
+test "the order is that of exact totals from scratch, whatever the edits" (steps: List<Step>) {
+  check_steps(steps)
+}
+
+test "it still is after a long run of awkward amounts" (seed: u32) {
+  var rng = random.new(seed)
+
+  // Some runs leave out the last few, which would hide the rest.
+  usable = awkward.size - rng.below(5)
+  check_steps(List.filled_by(100, _ => {
+    key = rng.below(16)
+    name = Name.all[rng.below(3)]
+    amount = awkward[rng.below(usable)] * [1.0, -1.0][rng.below(2)]
+    match rng.below(10) {
+      0 => Step.remove(key)
+      1 => :move(key, name)
+      2 => :filter(amount, FilterScope.all[rng.below(2)])
+      3 => :clear_filter
+      else => :put(key, name, amount)
+    }
+  }))
+}
