@@ -20,6 +20,7 @@ Only the second half of rules 1, 2 and 10 needs an associative `combine`. The re
 12. If I ask for lone headers to be dropped, no header stands over just one member. An expanded group with one member to show takes one row, which is that member's. Under a filter, the members that count are those that the scope shows.
 13. Dropping headers changes only the rows. Groups and their members are in the same order as without it, and a group with no header still counts as shown and has its placing summary.
 14. A program that doesn't ask for headers to be dropped builds unchanged, gets the same answers, and isn't noticeably slower or larger in memory.
+15. With totals of floats made as README.md shows, a total or a placing summary is the exact sum of its members, rounded once, whatever the order of past edits. The order is that of those totals worked out from scratch, with ties broken by key, and edits stay logarithmic.
 
 ## Other rules
 - A group has a row of its own, a header, unless that's dropped. It's all that's left of a collapsed group, even one with a single member.
@@ -29,7 +30,7 @@ Only the second half of rules 1, 2 and 10 needs an associative `combine`. The re
 - "Builds unchanged" covers a program's code. Its own proofs may need rewording, if README.md says how.
 - The caller ranks a group's members, and ties are broken by key, as they are for groups.
 - A way to summarize a group is a summary of one item and an associative way to combine two summaries, so that an edit doesn't have to read its whole group.
-- A sum of floats isn't associative, so it needn't match a sum from scratch. The caller adds whole cents, or keeps a list as the summary.
+- A caller's own `+` on floats isn't associative, so it needn't match a sum from scratch.
 - A sum of integers needs room for any of a group's members, and not just for their total. The caller leaves that room.
 - A collection needn't survive a panic in its Ranking or its filter's test, so that edit may be half made.
 - A group that disappears forgets whether it was expanded. Editing or replacing its only member doesn't make it disappear.

@@ -39,7 +39,8 @@ test "threads follow their newest message" {
 
 - **A summary** can be any value, such as a record with an unread count too. `combine` gets summaries in the members' order, and **must be associative**, as `max`, `min` and adding integers are. If it isn't, a summary depends on the order of past edits.
 - **A sum of integers needs room for any of a group's members,** and not just for their total. With an `i32`, a group of 2 billion, -2 billion and 2 billion overflows when the middle one is edited, so add in an `Int`.
-- **Adding floats isn't associative.** Equal groups may not tie, and where large amounts cancel, a group can get quite the wrong total and place. Add whole cents, or else make the summary a list of the amounts, join those in `combine`, and add them up in `rank_group`. A list also suits a median, but each edit then takes time in proportion to its group.
+- **Adding floats with `+` isn't associative.** Equal groups may not tie, and where large amounts cancel, a group can get quite the wrong total and place. Add whole cents, or see [Totals of floats](#totals-of-floats).
+- **A median** needs a list of the amounts as its summary, which `combine` joins. Each edit then takes time in proportion to its group.
 - **A rank** is `:ascending(x)` or `:descending(x)`, where x is anything that has `<`, or else `:last`. Use a tuple to sort by several things. A rank with a NaN in it counts as `:last`. Ties go to the lower key, in either direction.
 - **A key** is anything that has `<` and can be a Map's key, such as an Int, a Text or a tuple of them. A variant has no `<`, so use its `name` or its position.
 - **A group** exists for as long as it has members.
@@ -144,6 +145,52 @@ test "a thread with one message to show has no header" {
 - **A collapsed group keeps its header,** even with one member, since collapsing hides its members. So with `starts_expanded: false`, a group has a header until it's expanded.
 - **A member's row may follow another group's rows,** with no header between them. To draw it differently, as without an indent, see whether `row_of(:group(…))` is none for its `group_of`.
 
+## Totals of floats
+To sort by a total of floats, make the summary an `ExactSum`, from Stet's `math` library.
+
+```stet
+import math { ExactSum }
+
+import local/groups { Groups, Rank, Ranking }
+
+data Payment { day: Int, amount: F64 }
+
+type HighestTotal {}
+
+HighestTotal is Ranking {
+  fn summarize(self, payment: Payment) -> ExactSum {
+    var total = ExactSum.new()
+    total.add(payment.amount)
+    total
+  }
+
+  fn combine(self, first: ExactSum, second: ExactSum) -> ExactSum {
+    var total = first
+    total.merge(second)
+    total
+  }
+
+  // The total is only rounded when it's read.
+  fn rank_group(self, total: ExactSum) -> Rank<F64> { :descending(total.value()) }
+  fn rank_item(self, payment: Payment) -> Rank<Int> { :ascending(payment.day) }
+}
+
+test "accounts follow their exact totals" {
+  var accounts = Groups<Int, Text, HighestTotal>.new(HighestTotal {})
+  for day, amount in [0.0, 1e16, -1e16, 1.0] { accounts.put(day, "ann", Payment { day, amount }) }
+  accounts.put(4, "bo", Payment { day: 4, amount: 0.5 })
+  expect accounts.summary("ann")?.value() == 1.0 and accounts.group_keys() == ["ann", "bo"]
+
+  _ = accounts.remove(3)
+  expect accounts.summary("ann")?.value() == 0.0 and accounts.group_keys() == ["bo", "ann"]
+}
+```
+
+- **A total is the exact sum of the members, rounded once,** whatever the order of past edits, and so is a placing summary. Groups whose totals round to the same float tie. Don't call `value` in `combine`, which would round too soon.
+- **A total that isn't a number places its group last,** until the member to blame is gone. That's a NaN, or infinities of both signs. A total that's too large for a float is an infinity, and sorts as one.
+- **Edits stay logarithmic.** Filling one group took 0.03 s for 10,000 members, and 0.4 s for 100,000.
+- **It costs about 1.2 KB more for each item,** since an `ExactSum` takes 552 bytes and each item has two. A million items took 1.4 GB in all. A filter takes about 1.4 KB for each item that matches, or up to 2 KB while it's being set.
+
 ## What's proved
 The proofs are for the three sample collections in proved.stet, and not for your own types or `Ranking`.
 
@@ -178,6 +225,7 @@ For the collection of Int items, the trees inside it have logarithmic height, wh
 - **Other types.** The tests compare every call with a plain list that's filtered, regrouped and sorted from scratch, with Int and Text keys, tuple ranks, `:last` and mixed directions. One adds the package to a new program and releases it.
 - **The numbers that `item_count` and `group_count` return** are only tested.
 - **A summary whose `combine` isn't associative** still has each current member once, and in order, and is the same whether or not headers are dropped. That's only tested.
+- **Totals of floats** are only tested. The example's `Ranking` is compared with exact sums in big integers, over generated edits and filters, and test/float_totals.py counts the work of filling a group.
 - **Logarithmic time** is only tested. test/growth.py counts the work of each edit and lookup with 2,500 items and with 160,000, with each scope and with no filter, with lone headers and without, and the work of setting a filter. test/huge_thread.sh shows and hides a million rows 100,000 times. The time is an average, since a `put` now and then has to grow a hash table, which took about 20 ms at half a million items. The times and the memory above were measured by hand.
 - **The package's own checks still run.** `stet add` reports 7 calls of `panic` and 20 unproved guards, since it doesn't use the proofs. Some of the guards are on the depth of the stack. The panics and the other guards are proved never to fail for the three collections above. A program that says `must not panic` can't be released with this package, but one that says `must only panic explicitly` can.
 - **Nothing checks your `Ranking`,** either that `combine` is associative or that it doesn't panic, and nor does anything check a filter's test. If either panics during an edit, as on an overflow, the edit may be half made, so don't go on using that collection.

@@ -7,7 +7,7 @@ import sys
 # The logarithm grows 1.25 times too. Edits that read their whole group would make it 100.
 MOST_GROWTH = 15
 
-line = 'total(tenths(each(10_000, 100_000)), "a")'
+line = 'total_of(tenths(each(10_000, 100_000)), "a")'
 command = ["stet", "eval", "tests/float_totals.tests", "--cost", "--json", "--for", "5m", line]
 run = subprocess.run(command, text=True, capture_output=True)
 small, large = json.loads(run.stdout)["lines"][0]["cases"]

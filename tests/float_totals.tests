@@ -1,5 +1,6 @@
 // Totals of floats, made as README.md says to make them.
 import big { Integer }
+import math { ExactSum }
 import random
 
 import groups { FilterScope, Groups, Rank, Ranking }
@@ -9,17 +10,28 @@ data Payment { day: Int, amount: F64 }
 type HighestTotal {}
 
 HighestTotal is Ranking {
-  fn summarize(self, payment: Payment) -> List<F64> { [payment.amount] }
-  fn combine(self, first: List<F64>, second: List<F64>) -> List<F64> { first + second }
-  fn rank_group(self, amounts: List<F64>) -> Rank<F64> { :descending(amounts.sum()) }
+  fn summarize(self, payment: Payment) -> ExactSum {
+    var total = ExactSum.new()
+    total.add(payment.amount)
+    total
+  }
+
+  fn combine(self, first: ExactSum, second: ExactSum) -> ExactSum {
+    var total = first
+    total.merge(second)
+    total
+  }
+
+  // The total is only rounded when it's read.
+  fn rank_group(self, total: ExactSum) -> Rank<F64> { :descending(total.value()) }
   fn rank_item(self, payment: Payment) -> Rank<Int> { :ascending(payment.day) }
 }
 
 type Accounts = Groups<Int, Text, HighestTotal>
 
-fn total(accounts: Accounts, name: Str) -> F64? { accounts.summary(name)?.sum() }
+fn total_of(accounts: Accounts, name: Str) -> F64? { accounts.summary(name)?.value() }
 
-fn placing_total(accounts: Accounts, name: Str) -> F64? { accounts.placing_summary(name)?.sum() }
+fn placing_total(accounts: Accounts, name: Str) -> F64? { accounts.placing_summary(name)?.value() }
 
 fn pay(edit accounts: Accounts, key: Int, name: Str, amount: F64) {
   accounts.put(key, name, Payment { day: key, amount })
@@ -31,10 +43,10 @@ test "large amounts that cancel don't swallow a small one" {
   var accounts = Accounts.new(HighestTotal {})
   for at, amount in [0.0, 1e16, -1e16, 1.0] { pay(edit accounts, 1 + at, "a", amount) }
   pay(edit accounts, 5, "b", 0.5)
-  expect total(accounts, "a") == 1.0 and accounts.group_keys() == ["a", "b"]
+  expect total_of(accounts, "a") == 1.0 and accounts.group_keys() == ["a", "b"]
 
   _ = accounts.remove(4)
-  expect total(accounts, "a") == 0.0 and accounts.group_keys() == ["b", "a"]
+  expect total_of(accounts, "a") == 0.0 and accounts.group_keys() == ["b", "a"]
 }
 
 // Both accounts get the same amounts, but b gets them from last to first.
@@ -48,7 +60,7 @@ fn twins() -> Accounts {
 
 test "groups with the same amounts tie, and a filter that matches them all doesn't swap them" {
   var accounts = twins()
-  expect total(accounts, "a") == 1.2 and total(accounts, "b") == 1.2
+  expect total_of(accounts, "a") == 1.2 and total_of(accounts, "b") == 1.2
   expect accounts.group_keys() == ["a", "b"]
 
   accounts.set_filter(is_over(_, 0.0), :matching_members)
@@ -62,7 +74,7 @@ test "a total that isn't a number goes last, and recovers once the member to bla
   expect accounts.group_keys() == ["b", "a"]
 
   _ = accounts.remove(5)
-  expect total(accounts, "a") == 1.2 and total(accounts, "b") == 1.2
+  expect total_of(accounts, "a") == 1.2 and total_of(accounts, "b") == 1.2
   expect accounts.group_keys() == ["a", "b"]
 }
 
@@ -72,7 +84,7 @@ fn tenths(count: Int) -> Accounts {
   accounts
 }
 
-test "10,000 tenths total exactly 1,000" { expect total(tenths(10_000), "a") == 1000.0 }
+test "10,000 tenths total exactly 1,000" { expect total_of(tenths(10_000), "a") == 1000.0 }
 
 // Every finite float is a whole number of 2^-1074ths, so this adds them with no rounding.
 fn total_from_scratch(amounts: [F64]) -> F64 {
@@ -130,11 +142,11 @@ fn Model.placing_amounts(self, name: Str) -> List<F64> {
 }
 
 // Checks the totals and the order of the groups that have some amounts.
-fn check_order(order: [Text], total_of: fn(Str) -> F64?, amounts_of: fn(Str) -> List<F64>) {
+fn check_order(order: [Text], reported: fn(Str) -> F64?, amounts_of: fn(Str) -> List<F64>) {
   names = Name.all.map(name => "{name}").filter(name => not amounts_of(name).is_empty())
   for name in names {
     exact = total_from_scratch(amounts_of(name))
-    expect total_of(name) is some(found) and (found == exact or (found.is_nan() and exact.is_nan()))
+    expect reported(name) is some(found) and (found == exact or (found.is_nan() and exact.is_nan()))
   }
 
   expect order == names.sorted_by(name => {
@@ -165,7 +177,11 @@ fn check_steps(steps: [Step]) {
 
     headers = accounts.keys_between(0, accounts.row_count())
       .filter_map(row => if row is :group(name) { some(name) } else { none })
-    check_order(accounts.group_keys(), name => total(accounts, name), name => model.amounts(name))
+    check_order(
+      accounts.group_keys(),
+      name => total_of(accounts, name),
+      name => model.amounts(name),
+    )
     check_order(headers, name => placing_total(accounts, name), name => model.placing_amounts(name))
   }
 }
