@@ -32,6 +32,16 @@ pub fn call_any(edit all: AnyGroups, call: Call<Int, Int, Tables>) fails Refused
   make_call(edit all, call)
 }
 
+// Looking up rows never makes or ranks a summary, so it doesn't matter how long those take.
+pub fn look_up_rows(all: AnyGroups, key: RowKey<Int, Int>, start: Int, end: Int) {
+  claim Tables.summarize never called
+  claim Tables.combine never called
+  claim Tables.rank_group never called
+
+  _ = (all.row_of(key), all.nearest_row(key))
+  _ = (all.row_count(), all.key_at(start), all.keys_between(start, end))
+}
+
 pub proof fn any_rows_round_trip(all: AnyGroups, key: RowKey<Int, Int>, row: Int) {
   claim key_round_trips(all, key) and row_round_trips(all, row)
 }

@@ -1,8 +1,12 @@
 #!/usr/bin/env python3
-"""A row lookup is no more work under a median of a long list than under the highest amount."""
+"""A row lookup is no more work under a median of a long list than under the highest amount.
+
+A claim says that a lookup never ranks a summary. This would also notice one that copied it.
+"""
 import json
 import subprocess
 import sys
+from itertools import product
 
 # The two put the groups in different orders, so a lookup may go one level further down.
 MOST_RATIO = 1.5
@@ -10,15 +14,23 @@ MOST_RATIO = 1.5
 FILTERS = {
     "no filter": "teams.clear_filter()",
     "matching members": "teams.set_filter(is_over(_, 2000), :matching_members)",
+    "whole groups": "teams.set_filter(is_over(_, 2000), :whole_groups)",
+    "one match": "teams.set_filter(is_over(_, 4999), :matching_members)",
 }
 
-LOOKUPS = ['row_of(:group("a"))', "row_of(:item(5000))", "nearest_row(:item(1))"]
+SETTINGS = ["starts_expanded: true", "starts_expanded: false", "drops_lone_headers: true"]
+
+KEYS = [':group("a")', ':group("b")', ":item(1)", ":item(5000)", ":item(5001)"]
+
+LOOKUPS = [f"{call}({key})" for call, key in product(["row_of", "nearest_row"], KEYS)] + [
+    "keys_between(0, 9)"
+]
 
 
-def work_of(ranking, setup):
+def work_of(ranking, setting, setup):
     """Returns the work of each lookup, without that of filling and setting up the collection."""
     start = (
-        f"var teams = Groups<Int, Text, {ranking}>.new({ranking} {{}});"
+        f"var teams = Groups<Int, Text, {ranking}>.new({ranking} {{}}, {setting});"
         f" for (team, score) in entries() {{ teams.put(score.turn, team, score) }}; {setup}"
     )
     lines = [start] + [f"  for _ in 0..32 {{ _ = teams.{lookup} }}" for lookup in LOOKUPS]
@@ -34,12 +46,13 @@ def work_of(ranking, setup):
 
 
 is_too_slow = False
-for name, setup in FILTERS.items():
-    works = zip(LOOKUPS, work_of("HighestAmount", setup), work_of("HighestMedian", setup))
-    for lookup, small, large in works:
+for setting, (name, setup) in product(SETTINGS, FILTERS.items()):
+    small_work = work_of("HighestAmount", setting, setup)
+    large_work = work_of("HighestMedian", setting, setup)
+    for lookup, small, large in zip(LOOKUPS, small_work, large_work):
         is_ok = 0 < large <= small * MOST_RATIO
         is_too_slow |= not is_ok
         verdict = "ok" if is_ok else "TOO SLOW"
-        print(f"{verdict}: {lookup}, with {name}: {large} units against {small}")
+        print(f"{verdict}: {lookup}, with {setting} and {name}: {large} units against {small}")
 
 sys.exit(1 if is_too_slow else 0)
