@@ -13,7 +13,7 @@ Only the second half of rules 1, 2 and 10 needs an associative `combine`. The re
 5. No item is lost, shown twice or shown in the wrong group, and changing one leaves the others alone.
 6. Collapsing a group hides its members and nothing else, and a group stays as I left it for as long as it has members, matching or not.
 7. No call panics or hangs, unless my Ranking, my filter's test or my edit does. An edit that succeeds is stored, and one that fails changes nothing.
-8. Edits, row lookups, the counts of matches and placing summaries take logarithmic time on average, with any filter or none, if a summary doesn't grow with its group. Setting, replacing or clearing a filter may take about as long as sorting every item.
+8. Edits, row lookups, the counts of matches and placing summaries take logarithmic time on average, with any filter or none, if a summary doesn't grow with its group. Row lookups do however large a summary is and however long it takes to rank, if the rank itself is small. That costs a little memory for each group, and none for each item. Setting, replacing or clearing a filter may take about as long as sorting every item.
 9. Filtering loses nothing. A filter changes only the rows, the counts of matches and of groups shown, and the placing summaries. Once I clear it, every answer is what my edits would have given had I never set one.
 10. Under a filter, the groups with a matching member are shown in the order of their placing summaries, with just their matching members or with all of them, as its scope says. If `combine` is associative, those are the rows that I'd get by filtering, regrouping and sorting from scratch.
 11. A program that never filters doesn't pay for filters, in time or in memory.

@@ -40,7 +40,7 @@ test "threads follow their newest message" {
 - **A summary** can be any value, such as a record with an unread count too. `combine` gets summaries in the members' order, and **must be associative**, as `max`, `min` and adding integers are. If it isn't, a summary depends on the order of past edits.
 - **A sum of integers needs room for any of a group's members,** and not just for their total. With an `i32`, a group of 2 billion, -2 billion and 2 billion overflows when the middle one is edited, so add in an `Int`.
 - **Adding floats with `+` isn't associative.** Equal groups may not tie, and where large amounts cancel, a group can get quite the wrong total and place. Add whole cents, or see [Totals of floats](#totals-of-floats).
-- **A median** needs a list of the amounts as its summary, which `combine` joins. Each edit then takes time in proportion to its group.
+- **A median** needs a list of the amounts as its summary, which `combine` joins. Each edit then takes time at least in proportion to its group, so **filling a group takes quadratic time.** Looking up rows stays logarithmic.
 - **A rank** is `:ascending(x)` or `:descending(x)`, where x is anything that has `<`, or else `:last`. Use a tuple to sort by several things. A rank with a NaN in it counts as `:last`. Ties go to the lower key, in either direction.
 - **A key** is anything that has `<` and can be a Map's key, such as an Int, a Text or a tuple of them. A variant has no `<`, so use its `name` or its position.
 - **A group** exists for as long as it has members.
@@ -64,7 +64,7 @@ demo/main.stet is a whole program, a task board. Run it with `stet run demo/main
 | `row_of(:group(key))`, `row_of(:item(key))` | Returns a row, or none for an item in a collapsed group, for what a filter hides, or for a dropped header. |
 | `nearest_row(…)` | The same, but gives a hidden item or a dropped header the first row of its group, if that's shown. |
 
-A lookup of something that doesn't exist returns none. Edits and row lookups take logarithmic time, however large a group is, as long as its summary doesn't grow with it. `update` and `move` also copy the item, so keep a large body in a `Frozen`. With a million items, bench/main.stet measured an average of under 10 µs for each, and about 200 MB in all.
+A lookup of something that doesn't exist returns none. Edits take logarithmic time, however large a group is, as long as its summary doesn't grow with it. Row lookups do even if it does, or is slow to rank, as long as the rank itself is small. That's because each group keeps its rank, which takes 16 bytes for an Int or a float, and as much again if a filter shows the group. `update` and `move` also copy the item, so keep a large body in a `Frozen`. With a million items, bench/main.stet measured an average of under 10 µs for each, and about 210 MB in all.
 
 ## Filtering
 A filter is a test of one item, and a scope. Either scope hides each group that has no matching member, header and all.
@@ -115,7 +115,7 @@ test "a search shows the messages that it finds, or their whole threads" {
 | `shown_group_count()` | Counts the groups that have rows, with a header or without. |
 | `placing_summary(group)` | Returns the summary that places a shown group, or none for any other. |
 
-Setting a filter tests every item, and grows like a sort. Edits and lookups stay logarithmic, even if an edit makes a huge group appear. With a million items of which half matched, bench/main.stet measured 0.1 to 0.8 s to set one, with more for more groups, about 10 µs or less for an edit, and 80 MB more. A collection with no filter keeps nothing extra for its items or groups.
+Setting a filter tests every item, and grows like a sort. Edits and lookups stay logarithmic, even if an edit makes a huge group appear. With a million items of which half matched, bench/main.stet measured 0.1 to 0.8 s to set one, with more for more groups, about 10 µs or less for an edit, and 90 MB more. A collection with no filter keeps nothing extra for its items or groups.
 
 ## Dropping the header over a single member
 With `drops_lone_headers: true`, a group that has just one member to show takes one row, which is that member's. This goes on from the examples above.
@@ -219,15 +219,15 @@ For the inbox and the board, whose `combine` is associative:
 - A placing summary is made in the same way, from the members that the scope shows.
 - So the rows are those from filtering, regrouping and sorting from scratch, in the same order whether or not headers are dropped.
 
-For the collection of Int items, the trees inside it have logarithmic height, which is always under 70 levels. That keeps a call from needing much stack. How long a call takes is only tested.
+For the collection of Int items, the trees inside it have logarithmic height, which is always under 70 levels. That keeps a call from needing much stack. Looking up a row, or the key at one, never calls `summarize`, `combine` or `rank_group`. How long a call takes is only tested.
 
 ## What's only tested or checked
 - **Other types.** The tests compare every call with a plain list that's filtered, regrouped and sorted from scratch, with Int and Text keys, tuple ranks, `:last` and mixed directions. One adds the package to a new program and releases it.
 - **The numbers that `item_count` and `group_count` return** are only tested.
 - **A summary whose `combine` isn't associative** still has each current member once, and in order, and is the same whether or not headers are dropped. That's only tested.
 - **Totals of floats** are only tested. The example's `Ranking` is compared with exact sums in big integers, over generated edits and filters, and test/float_totals.py counts the work of filling a group.
-- **Logarithmic time** is only tested. test/growth.py counts the work of each edit and lookup with 2,500 items and with 160,000, with each scope and with no filter, with lone headers and without, and the work of setting a filter. test/huge_thread.sh shows and hides a million rows 100,000 times. The time is an average, since a `put` now and then has to grow a hash table, which took about 20 ms at half a million items. The times and the memory above were measured by hand.
-- **The package's own checks still run.** `stet add` reports 7 calls of `panic` and 20 unproved guards, since it doesn't use the proofs. Some of the guards are on the depth of the stack. The panics and the other guards are proved never to fail for the three collections above. A program that says `must not panic` can't be released with this package, but one that says `must only panic explicitly` can.
+- **Logarithmic time** is only tested. test/growth.py counts the work of each edit and lookup with 2,500 items and with 160,000, with each scope and with no filter, with lone headers and without, and the work of setting a filter. test/large_summaries.py checks that a row lookup is about the same work under a median of 5,000 as under a summary that's one Int. test/huge_thread.sh shows and hides a million rows 100,000 times. The time is an average, since a `put` now and then has to grow a hash table, which took about 20 ms at half a million items. The times and the memory above were measured by hand.
+- **The package's own checks still run.** `stet add` reports 6 calls of `panic` and 20 unproved guards, since it doesn't use the proofs. Some of the guards are on the depth of the stack. The panics and the other guards are proved never to fail for the three collections above. A program that says `must not panic` can't be released with this package, but one that says `must only panic explicitly` can.
 - **Nothing checks your `Ranking`,** either that `combine` is associative or that it doesn't panic, and nor does anything check a filter's test. If either panics during an edit, as on an overflow, the edit may be half made, so don't go on using that collection.
 - **Your own claims about rows** have to allow for a filter if your program stores any function from an item to a Bool, so they may need `require not inbox.has_filter()`. Otherwise they don't, which slow/own_claims.sh checks. Write one about an item's row as `if inbox.row_of(:item(key)) returns row { … }`.
 - **Your own claims that need a header,** such as that a group's `row_of` isn't none, or that an item's row is below its header's, have to allow for a dropped one, even if your program never asks for that. Add `require not inbox.drops_lone_headers()` to the function that makes the claim. slow/own_claims.sh checks that too.

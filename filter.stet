@@ -7,11 +7,18 @@ part of groups
 type Filter<K: Key + Ordered + Copy + Owned, G: Key + Ordered + Copy + Owned, R: Ranking> {
   is_match: fn(R.Item) -> Bool,
   scope: FilterScope,
-  // The matching members of each group that has any.
-  matches: Map<G, Members<K, R>>,
+  // Has each group with a matching member.
+  matches: Map<G, Matches<K, R>>,
   match_count: Size,
   // Has an entry for each of those groups, which spans the rows that it shows.
   outline: Outline<G, R>,
+}
+
+type Matches<K: Key + Ordered + Copy + Owned, R: Ranking> {
+  // The group's members that match.
+  members: Members<K, R>,
+  // The rank of its placing summary, which `Filter.reposition` sets.
+  rank: Rank<R.GroupRank> = :last,
 }
 
 fn Filter.new(
@@ -65,7 +72,7 @@ fn Filter.add_group(
   rules: Rules<R>,
 ) {
   proved require @is_sound(rules) and not @matches.has(key) and @outline.get(key) is none
-  proved require group.lists(key, items, rules)
+  proved require group.lists(key, items, rules) and group.is_ranked(rules)
   proved require fits(@match_count + group.members.rows())
     and fits(@outline.rows() + 1 + group.members.rows())
 
@@ -84,7 +91,7 @@ fn Filter.add_group(
   }
 
   if entries.is_empty() { return }
-  @matches[key] = Tree.of_sorted(entries, rules)
+  @matches[key] = Matches { members: Tree.of_sorted(entries, rules) }
   proof matches_are_indexed(self, key, group, items, rules)
   @match_count += entries.size
   @reposition(key, group, none, rules)
@@ -104,7 +111,7 @@ fn Filter.put(
 ) {
   proved require @is_ready(group_key, items, rules) and @outline.get(group_key) == before
   proved require (items.get(key)?.group else group_key) == group_key
-  proved require 0 < group.members.rows() <= items.size + 1
+  proved require 0 < group.members.rows() <= items.size + 1 and group.is_ranked(rules)
 
   claim @is_put_of(old self, key, item, group_key, group, rules)
   claim identical(@is_match, old @is_match) and @scope == old @scope
@@ -120,10 +127,11 @@ fn Filter.add(edit self, key: K, group: G, item: R.Item, rules: Rules<R>) {
 
   claim @has_sound_index(rules) and @keeps_index_of(old self, group, except: key)
   claim identical(@entry(group, key), @entry_for(key, item, rules))
-  claim (@matches.get(group)?.rows() else 0) <= @match_count <= old @match_count + 1
+  claim (@matches.get(group)?.members.rows() else 0) <= @match_count <= old @match_count + 1
 
   if not @is_match(item) { return }
-  @matches.get_or_insert(group, Tree.new()).insert(member_entry(key, item, rules.ranking), rules)
+  edit matching = @matches.get_or_insert(group, Matches { members: Tree.new() })
+  matching.members.insert(member_entry(key, item, rules.ranking), rules)
   @match_count += 1
 }
 
@@ -134,17 +142,17 @@ fn Filter.remove(edit self, key: K, group: G, item: R.Item, rules: Rules<R>) {
 
   claim @has_sound_index(rules) and @keeps_index_of(old self, group, except: key)
   claim @entry(group, key) is none
-  claim (@matches.get(group)?.rows() else 0) <= @match_count <= old @match_count
+  claim (@matches.get(group)?.members.rows() else 0) <= @match_count <= old @match_count
 
   if not @is_match(item) { return }
   edit matching = @matches.get(group) else panic("a matching item is indexed")
-  proof key_is_found(matching, key)
-  matching.remove(member_place(key, item, rules.ranking), rules)
-  if matching.rows() == 0 { _ = @matches.swap_remove(group) }
+  proof key_is_found(matching.members, key)
+  matching.members.remove(member_place(key, item, rules.ranking), rules)
+  if matching.members.rows() == 0 { _ = @matches.swap_remove(group) }
   @match_count -= 1
 }
 
-// Brings the outline up to date with a group, whose entry was `before`.
+// Brings the outline and the placing rank up to date with a group, whose entry was `before`.
 fn Filter.reposition(
   edit self,
   key: G,
@@ -153,13 +161,22 @@ fn Filter.reposition(
   rules: Rules<R>,
 ) {
   proved require @outline.is_valid(NoSummary {}) and @outline.get(key) == before
+  proved require group.is_ranked(rules)
   proved require fits(@outline.rows() + 1 + (@shown_members(key, group)?.rows() else 0))
 
-  claim @outline.is_valid(NoSummary {}) and @outline.keeps_entries_of(old @outline, except: key)
+  claim @outline.is_valid(NoSummary {}) and @keeps_groups_of(old self, except: key)
+  claim identical(@matches.get(key)?.members, (old self).matches.get(key)?.members)
   claim if (@shown_members(key, group)?.rows() else 1) > 0 { @outlines(key, group, rules) }
   claim if not @matches.has(key) { @outlines(key, none, rules) }
   claim every other: Rules<R> { @has_sound_index(other) == (old self).has_sound_index(other) }
   claim @outline.rows() <= old @outline.rows() + 1 + (@shown_members(key, group)?.rows() else 0)
+
+  if edit @matches.get(key) is some(matching) {
+    matching.rank = match @scope {
+      :matching_members => rank_of(matching.members, rules.ranking)
+      :whole_groups => group.rank
+    }
+  }
 
   reposition(edit @outline, before, @outline_entry(key, group, rules))
 }
@@ -168,9 +185,12 @@ fn Filter.reposition(
 // hidden. Neither scope copies any, so a huge group appears or disappears as quickly as a small
 // one.
 fn Filter.shown_members(self, key: G, group: Group<K, R>) -> read Members<K, R>? {
-  matching = try @matches.get(key)
-  match @scope {
-    :matching_members => matching
+  (try @matches.get(key)).shown_members(group, @scope)
+}
+
+fn Matches.shown_members(self, group: Group<K, R>, scope: FilterScope) -> read Members<K, R> {
+  match scope {
+    :matching_members => @members
     :whole_groups => group.members
   }
 }
@@ -186,7 +206,8 @@ fn Filter.outline_entry(
     result == @outline.get(key)
   }
 
-  group_entry(key, try @shown_members(key, group), group.is_expanded, rules)
+  matching = try @matches.get(key)
+  group_entry(key, matching.rank, matching.shown_members(group, @scope), group.is_expanded, rules)
 }
 
 // Says whether a shown group leaves this member out.

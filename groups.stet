@@ -61,6 +61,7 @@ pub type Groups<K: Key + Ordered + Copy + Owned, G: Key + Ordered + Copy + Owned
   claim every key, group in @groups {
     group.lists(key, @items, @rules) and group.members.entries().size > 0
   }
+  claim every _, group in @groups { group.is_ranked(@rules) }
   // The outline has just the groups that exist, in order, with their current places and sizes.
   claim @outline.is_valid(NoSummary {})
   claim every key, group in @groups {
@@ -84,6 +85,9 @@ type Member<G: Owned, Item: Owned> { group: G, item: Item }
 type Group<K: Key + Ordered + Copy + Owned, R: Ranking> {
   members: Members<K, R>,
   is_expanded: Bool,
+  // The rank of the members' summary. It's kept so that finding a row needn't rank that again,
+  // which may be slow.
+  rank: Rank<R.GroupRank>,
 }
 
 type Members<K: Ordered + Copy + Owned, R: Ranking> = Tree<R.ItemRank, K, Rules<R>>
@@ -218,7 +222,7 @@ pub fn Groups.match_count_in(self, group: G) -> Size? {
 
   found = try @groups.get(group)
   filter = @filter else return found.members.rows()
-  filter.matches.get(group)?.rows() else 0
+  filter.matches.get(group)?.members.rows() else 0
 }
 
 // Counts the groups that have rows, with a header or without.
@@ -247,6 +251,11 @@ fn Groups.shown_outline(self) -> read Outline<G, R> {
 // hidden.
 fn Groups.shown_members(self, key: G, group: Group<K, R>) -> read Members<K, R>? {
   if @filter is some(filter) { filter.shown_members(key, group) } else { group.members }
+}
+
+// Returns the rank of a group's placing summary, or none if the group isn't shown.
+fn Groups.placing_rank(self, group: G) -> Rank<R.GroupRank>? {
+  if @filter is some(filter) { filter.matches.get(group)?.rank } else { @groups.get(group)?.rank }
 }
 
 pub fn Groups.row_count(self) -> Size {
@@ -344,11 +353,9 @@ fn Groups.first_row(self, group: G) -> Size? {
 
   proof shown_group_is_sound(self, group)
   proof key_is_found(@shown_outline(), group)
-  found = try @groups.get(group)
-  members = try @shown_members(group, found)
-  entry = group_entry(group, members, found.is_expanded, @rules) else panic("no group is empty")
-  proof place_is_found(@shown_outline(), entry.place)
-  @shown_outline().rows_before(entry.place)
+  place = Place.new(try @placing_rank(group), group)
+  proof place_is_found(@shown_outline(), place)
+  @shown_outline().rows_before(place)
 }
 
 fn Groups.item_row(self, key: K) -> Size? {
@@ -381,8 +388,12 @@ pub fn Groups.put(edit self, key: K, group: G, take item: R.Item) {
   proof filter_is_ready(self, group)
   spec start = self
   spec other_rows = @outline.rows() - (@groups.get(group)?.shown_rows(@rules) else 0)
-  edit target =
-    @groups.get_or_insert(group, Group { members: Tree.new(), is_expanded: @starts_expanded })
+  edit target = @groups.get_or_insert(group, Group {
+    members: Tree.new(),
+    is_expanded: @starts_expanded,
+    rank: :last,
+  })
+
   spec count = target.members.rows() + Int(not @items.has(key))
   before = target.outline_entry(group, @rules)
   shown_before = @filter?.outline_entry(group, target, @rules)
@@ -393,6 +404,7 @@ pub fn Groups.put(edit self, key: K, group: G, take item: R.Item) {
 
   target.members.insert(member_entry(key, item, @rules.ranking), @rules)
   prove target.members.rows() == count  // The group has only grown if the item is new.
+  target.rank = rank_of(target.members, @rules.ranking)
   reposition(edit @outline, before, target.outline_entry(group, @rules))
 
   // No other group's rows have changed.
@@ -464,11 +476,17 @@ pub fn Groups.remove(edit self, key: K) -> R.Item? {
   spec count = source.members.rows() - 1
   source.members.remove(member_place(key, item, @rules.ranking), @rules)
   prove source.members.rows() == count  // The group has shrunk by just this item.
+  source.rank = rank_of(source.members, @rules.ranking)
   if edit @filter is some(filter) {
     filter.remove(key, group, item, @rules)
     proof index_has_matches(filter, group, @items, @rules)
     prove filter.outline.rows() + filter.match_count + count < 1 << 40  // Far from overflowing.
     filter.reposition(group, source, shown_before, @rules)
+    prove if count > 0 {
+      filter.outlines(group, source, @rules)
+    } else {
+      filter.outlines(group, none, @rules)
+    }
   }
 
   after = source.outline_entry(group, @rules)
@@ -502,7 +520,8 @@ pub fn Groups.set_expanded(edit self, group: G, is_expanded: Bool) -> Bool {
   true
 }
 
-// Places are worked out again and not stored, which is sound since a Ranking has no effects.
+// A member's place is worked out again and not stored, which is sound since a Ranking has no
+// effects.
 fn member_place<K: Ordered + Copy + Owned, R: Ranking>(
   key: K,
   item: R.Item,
@@ -519,6 +538,14 @@ fn member_entry<K: Ordered + Copy + Owned, R: Ranking>(
   Entry { place: member_place(key, item, ranking), rows: 1, summary: ranking.summarize(item) }
 }
 
+// Ranks a group by these members. With none it has no place, so its rank doesn't matter.
+fn rank_of<K: Ordered + Copy + Owned, R: Ranking>(
+  members: Members<K, R>,
+  ranking: R,
+) -> Rank<R.GroupRank> {
+  if members.summary() is some(summary) { ranking.rank_group(summary) } else { :last }
+}
+
 // Returns the entry that the outline should have for this group, which is none if it's empty.
 fn Group.outline_entry<K: Key + Ordered + Copy + Owned, R: Ranking, G: Ordered + Copy + Owned>(
   self,
@@ -527,19 +554,21 @@ fn Group.outline_entry<K: Key + Ordered + Copy + Owned, R: Ranking, G: Ordered +
 ) -> Entry<R.GroupRank, G, ()>? {
   proved require fits(1 + @members.rows())
 
-  group_entry(key, @members, @is_expanded, rules)
+  group_entry(key, @rank, @members, @is_expanded, rules)
 }
 
 // Returns an outline's entry for a group with these members, or none if there aren't any.
 fn group_entry<K: Ordered + Copy + Owned, R: Ranking, G: Ordered + Copy + Owned>(
   key: G,
+  rank: Rank<R.GroupRank>,
   members: Members<K, R>,
   is_expanded: Bool,
   rules: Rules<R>,
 ) -> Entry<R.GroupRank, G, ()>? {
   proved require fits(1 + members.rows())
 
-  place = Place.new(rules.ranking.rank_group(try members.summary()), key)
+  if members.summary() is none { return none }
+  place = Place.new(rank, key)
   header_rows = Int(rules.has_header(members.rows(), is_expanded))
   Entry { place, rows: header_rows + (if is_expanded { members.rows() } else { 0 }), summary: () }
 }

@@ -3,7 +3,7 @@ part of groups
 
 // The entry that the index has for a member of a group.
 spec fn Filter.entry(self, group: G, key: K) -> Entry<R.ItemRank, K, R.Summary>? {
-  (try @matches.get(group)).get(key)
+  (try @matches.get(group)).members.get(key)
 }
 
 // The entry that the index should have for an item.
@@ -28,8 +28,9 @@ spec fn Filter.matching_entries(
 spec fn Filter.has_sound_index(self, rules: Rules<R>) -> Bool {
   opaque
 
-  (every _, matching in @matches { matching.is_valid(rules) and matching.rows() > 0 })
-    and @match_count == @matches.values().sum(matching => matching.rows())
+  (every _, matching in @matches {
+    matching.members.is_valid(rules) and matching.members.rows() > 0
+  }) and @match_count == @matches.values().sum(matching => matching.members.rows())
 }
 
 spec fn Filter.is_sound(self, rules: Rules<R>) -> Bool {
@@ -54,7 +55,9 @@ spec fn Filter.outlines(self, key: G, group: Group<K, R>?, rules: Rules<R>) -> B
   opaque
 
   if group is some(found) and @shown_members(key, found) is some(members) {
-    @outline.get(key) is some(entry) and spans_group(entry, key, members, found.is_expanded, rules)
+    @outline.get(key) is some(entry)
+      and spans_group(entry, key, members, found.is_expanded, rules)
+      and identical(@matches[key].rank, rank_of(members, rules.ranking))
   } else {
     @outline.get(key) is none and not @matches.has(key)
   }
@@ -109,7 +112,7 @@ spec fn are_grouped<K: Key + Ordered + Copy + Owned, G: Key + Ordered + Copy + O
   rules: Rules<R>,
 ) -> Bool {
   (every _, member in items { groups.has(member.group) })
-    and (every key, group in groups { group.lists(key, items, rules) })
+    and (every key, group in groups { group.lists(key, items, rules) and group.is_ranked(rules) })
     and groups.values().sum(group => group.members.rows()) == items.size
 }
 
@@ -167,13 +170,13 @@ proof fn group_is_followed<K: Key + Ordered + Copy + Owned, G: Key + Ordered + C
   }
 
   claim if all.filter is some(filter) and filter.matches.get(key) is some(matching) {
-    all.groups.get(key) is some(group) and matching.rows() <= group.members.rows()
+    all.groups.get(key) is some(group) and matching.members.rows() <= group.members.rows()
   }
 
   if all.filter is some(filter) {
     prove filter.follows_group(key, all.groups.get(key), all.items, all.rules)
     if filter.matches.get(key) is some(matching) and all.groups.get(key) is some(group) {
-      rows_are_within(matching, group.members)
+      rows_are_within(matching.members, group.members)
     }
   }
 }
@@ -198,13 +201,13 @@ proof fn filter_is_small<K: Key + Ordered + Copy + Owned, G: Key + Ordered + Cop
 
     rows_are_within(filter.outline, all.outline)
     prove every key, matching in filter.matches {
-      all.groups.get(key) is some(group) and matching.rows() <= group.members.rows()
+      all.groups.get(key) is some(group) and matching.members.rows() <= group.members.rows()
     } by {
       group_is_followed(all, key)
     }
 
     sum_is_within(
-      filter.matches.entry_list().map(entry => (entry.key, Int(entry.value.rows()))),
+      filter.matches.entry_list().map(entry => (entry.key, Int(entry.value.members.rows()))),
       all.groups.entry_list().map(entry => (entry.key, Int(entry.value.members.rows()))),
     )
   }
@@ -278,7 +281,7 @@ proof fn filter_is_ready<K: Key + Ordered + Copy + Owned, G: Key + Ordered + Cop
   claim if all.filter is some(filter) {
     filter.is_ready(group, all.items, all.rules)
       and filter.outlines(group, all.groups.get(group), all.rules)
-      and (filter.matches.get(group)?.rows() else 0) <= all.items.size
+      and (filter.matches.get(group)?.members.rows() else 0) <= all.items.size
   }
 
   counts_are_small(all)
@@ -327,9 +330,9 @@ proof fn index_has_matches<K: Key + Ordered + Copy + Owned, G: Key + Ordered + C
 
   claim filter.matches.has(group)
     == any _, member in items { member.group == group and filter.is_match(member.item) }
-  claim (filter.matches.get(group)?.rows() else 0) <= filter.match_count
+  claim (filter.matches.get(group)?.members.rows() else 0) <= filter.match_count
 
-  if filter.matches.get(group) is some(matching) { entry_is_found(matching, 0) }
+  if filter.matches.get(group) is some(matching) { entry_is_found(matching.members, 0) }
 }
 
 // A tree of a group's matching entries is what the index should have for that group.
@@ -340,7 +343,7 @@ proof fn matches_are_indexed<K: Key + Ordered + Copy + Owned, G: Key + Ordered +
   items: Map<K, Member<G, R.Item>>,
   rules: Rules<R>,
 ) {
-  spec matching = filter.matches[key]
+  spec matching = filter.matches[key].members
 
   require filter.matches.has(key), matching.is_sound(rules), group.lists(key, items, rules)
   require identical(matching.entries(), filter.matching_entries(group.members.entries(), items))
@@ -371,8 +374,9 @@ proof fn shown_group_is_sound<K: Key + Ordered + Copy + Owned, G: Key + Ordered 
       and members.rows() <= all.items.size
       and all.shown_outline().get(key) is some(entry)
       and spans_group(entry, key, members, all.groups[key].is_expanded, all.rules)
+      and identical(all.placing_rank(key), some(rank_of(members, all.rules.ranking)))
   } else {
-    all.shown_outline().get(key) is none
+    all.shown_outline().get(key) is none and all.placing_rank(key) is none
   }
 
   claim if all.shown(key) is some(members) {
@@ -456,7 +460,7 @@ proof fn group_matches_are_counted<K: Key + Ordered + Copy + Owned, G: Key + Ord
   group: G,
 ) {
   spec indexed = (if all.filter is some(filter) {
-    filter.matches.get(group)
+    filter.matches.get(group)?.members
   } else {
     all.groups.get(group)?.members
   })
@@ -502,7 +506,7 @@ proof fn matches_are_counted<K: Key + Ordered + Copy + Owned, G: Key + Ordered +
   if all.filter is some(filter) {
     filter_is_small(all)
     prove every key, matching in filter.matches {
-      matching.rows() == owners.count(owner => owner == key)
+      matching.members.rows() == owners.count(owner => owner == key)
     } by {
       group_matches_are_counted(all, key)
     }

@@ -17,6 +17,10 @@ spec fn Group.lists<K, R, G: Key + Owned>(
   }
 }
 
+spec fn Group.is_ranked(self, rules: Rules<R>) -> Bool {
+  identical(@rank, rank_of(@members, rules.ranking))
+}
+
 // The entry has the place that these members' summary gives a group, and spans its rows.
 spec fn spans_group<K: Ordered + Copy + Owned, R: Ranking, G: Ordered + Copy + Owned>(
   entry: Entry<R.GroupRank, G, ()>,
@@ -204,7 +208,8 @@ pub spec fn Groups.is_shallow(self) -> Bool {
   @outline.is_shallow()
     and (every _, group in @groups { group.members.is_shallow() })
     and if @filter is some(filter) {
-      filter.outline.is_shallow() and every _, matching in filter.matches { matching.is_shallow() }
+      filter.outline.is_shallow()
+        and every _, matching in filter.matches { matching.members.is_shallow() }
     }
 }
 
@@ -213,7 +218,7 @@ pub spec fn Groups.has_fewer_levels_than(self, limit: Int) -> Bool {
     and (every _, group in @groups { group.members.levels() < limit })
     and if @filter is some(filter) {
       filter.outline.levels() < limit
-        and every _, matching in filter.matches { matching.levels() < limit }
+        and every _, matching in filter.matches { matching.members.levels() < limit }
     }
 }
 
@@ -234,10 +239,10 @@ pub proof fn trees_are_shallow<K: Key + Ordered + Copy + Owned, G: Key + Ordered
     filter_is_small(all)
     tree.sound_tree_is_shallow(filter.outline, NoSummary {})
     prove every key, matching in filter.matches {
-      matching.is_shallow() and matching.levels() < 70
+      matching.members.is_shallow() and matching.members.levels() < 70
     } by {
       group_is_followed(all, key)
-      tree.sound_tree_is_shallow(matching, all.rules)
+      tree.sound_tree_is_shallow(matching.members, all.rules)
     }
   }
 }
