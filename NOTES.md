@@ -4,7 +4,7 @@
 None.
 
 ## Rules that must always hold
-Only the second half of rules 1, 2 and 10 needs an associative `combine`. The rest hold for any Ranking.
+Only the second half of rules 1, 2 and 10 needs an associative `combine`. Rules 15 and 16 are about the sums that they name, and the rest hold for any Ranking.
 
 1. Members are in the order of their ranks, and groups are in the order of the summaries that they report, with ties broken by key. If `combine` is associative, that's the order that I'd get by regrouping and sorting everything from scratch.
 2. A group's summary is made from the members that it has now, each once and in order, so if I remove the member that decided its place, it moves. If `combine` is associative, it's what combining them from first to last gives, whatever the order of past edits.
@@ -21,6 +21,7 @@ Only the second half of rules 1, 2 and 10 needs an associative `combine`. The re
 13. Dropping headers changes only the rows. Groups and their members are in the same order as without it, and a group with no header still counts as shown and has its placing summary.
 14. A program that doesn't ask for headers to be dropped builds unchanged, gets the same answers, and isn't noticeably slower or larger in memory.
 15. With totals of floats made as README.md shows, a total or a placing summary is the exact sum of its members, rounded once, whatever the order of past edits. The order is that of those totals worked out from scratch, with ties broken by key, and edits stay logarithmic.
+16. No edit or filter overflows a sum of integers if each group's positive amounts, added up, fit, and so do its negative amounts, both before an edit and after it. The caller keeps to that. In an `i32`, a group of 2 billion, -2 billion and 2 billion is outside it.
 
 ## Other rules
 - A group has a row of its own, a header, unless that's dropped. It's all that's left of a collapsed group, even one with a single member.
@@ -31,7 +32,6 @@ Only the second half of rules 1, 2 and 10 needs an associative `combine`. The re
 - The caller ranks a group's members, and ties are broken by key, as they are for groups.
 - A way to summarize a group is a summary of one item and an associative way to combine two summaries, so that an edit doesn't have to read its whole group.
 - A caller's own `+` on floats isn't associative, so it needn't match a sum from scratch.
-- A sum of integers needs room for any of a group's members, and not just for their total. The caller leaves that room.
 - A collection needn't survive a panic in its Ranking or its filter's test, so that edit may be half made.
 - A group that disappears forgets whether it was expanded. Editing or replacing its only member doesn't make it disappear.
 - An item that's put or moved into a collapsed group doesn't expand it.

@@ -38,7 +38,7 @@ test "threads follow their newest message" {
 ```
 
 - **A summary** can be any value, such as a record with an unread count too. `combine` gets summaries in the members' order, and **must be associative**, as `max`, `min` and adding integers are. If it isn't, a summary depends on the order of past edits.
-- **A sum of integers needs room for any of a group's members,** and not just for their total. With an `i32`, a group of 2 billion, -2 billion and 2 billion overflows when the middle one is edited, so add in an `Int`.
+- **A sum of integers has a limit:** a group's positive amounts, added up, must fit, and so must its negative amounts, both before an edit and after it. Within that, no edit or filter overflows. With an `i32`, a group of 2 billion, -2 billion and 2 billion is outside it, though each member fits and so does the total, since its positive amounts add up to 4 billion. Add those in an `Int`.
 - **Adding floats with `+` isn't associative.** Equal groups may not tie, and where large amounts cancel, a group can get quite the wrong total and place. Add whole cents, or see [Totals of floats](#totals-of-floats).
 - **A median** needs a list of the amounts as its summary, which `combine` joins. Each edit then takes time at least in proportion to its group, so **filling a group takes quadratic time.** Looking up rows stays logarithmic.
 - **A rank** is `:ascending(x)` or `:descending(x)`, where x is anything that has `<`, or else `:last`. Use a tuple to sort by several things. A rank with a NaN in it counts as `:last`. Ties go to the lower key, in either direction.
@@ -225,6 +225,7 @@ For the collection of Int items, the trees inside it have logarithmic height, wh
 - **Other types.** The tests compare every call with a plain list that's filtered, regrouped and sorted from scratch, with Int and Text keys, tuple ranks, `:last` and mixed directions. One adds the package to a new program and releases it.
 - **The numbers that `item_count` and `group_count` return** are only tested.
 - **A summary whose `combine` isn't associative** still has each current member once, and in order, and is the same whether or not headers are dropped. That's only tested.
+- **That a sum of integers doesn't overflow within its limit** is only tested, with generated edits and filters that keep an `i32` full. Nothing checks that your amounts keep to the limit.
 - **Totals of floats** are only tested. The example's `Ranking` is compared with exact sums in big integers, over generated edits and filters, and test/float_totals.py counts the work of filling a group.
 - **Logarithmic time** is only tested. test/growth.py counts the work of each edit and lookup with 2,500 items and with 160,000, with each scope and with no filter, with lone headers and without, and the work of setting a filter. test/large_summaries.py checks that a row lookup is about the same work under a median of 5,000 as under a summary that's one Int. test/huge_thread.sh shows and hides a million rows 100,000 times. The time is an average, since a `put` now and then has to grow a hash table, which took about 20 ms at half a million items. The times and the memory above were measured by hand.
 - **The package's own checks still run.** `stet add` reports 6 calls of `panic` and 20 unproved guards, since it doesn't use the proofs. Some of the guards are on the depth of the stack. The panics and the other guards are proved never to fail for the three collections above. A program that says `must not panic` can't be released with this package, but one that says `must only panic explicitly` can.

@@ -25,8 +25,10 @@ pub trait Ranking: Copy + Owned {
 
   // Joins the summaries of two runs of members, where `first` is the run that's shown higher. It
   // must be associative, as `max` and `+` on integers are, since the runs may be split anywhere.
-  // A run leaves out a member that's being replaced, so a sum needs room for any of the members,
-  // and not just for their total.
+  //
+  // A run may leave members out. So for a sum of integers, a group's positive amounts, added up,
+  // must fit, and so must its negative amounts, both before an edit and after it. Within that,
+  // nothing overflows. In an i32, a group of 2 billion, -2 billion and 2 billion is outside it.
   combine(self, first: Self.Summary, second: Self.Summary) -> Self.Summary uses nothing
 
   // Where a group goes. Ties are broken by the groups' keys, ascending.
