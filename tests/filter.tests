@@ -3,8 +3,8 @@ import groups { FilterScope }
 
 import ./messages { Inbox, Message, NewestFirst, is_sent_since, is_unread, mark, rows }
 
-fn sample() -> Inbox {
-  var inbox = Inbox.new(NewestFirst {})
+fn filled(take empty: Inbox) -> Inbox {
+  var inbox = empty
   inbox.put(1, "lunch", Message { sent: 10, is_unread: true })
   inbox.put(2, "rent", Message { sent: 20, is_unread: true })
   inbox.put(3, "lunch", Message { sent: 30 })
@@ -13,6 +13,8 @@ fn sample() -> Inbox {
   inbox.put(6, "trip", Message { sent: 5 })
   inbox
 }
+
+fn sample() -> Inbox { filled(Inbox.new(NewestFirst {})) }
 
 test "a collection starts with no filter" {
   inbox = sample()
@@ -110,4 +112,59 @@ test "a filter outlasts every item" {
   inbox.put(1, "lunch", Message { sent: 10 })
   inbox.put(2, "rent", Message { sent: 20, is_unread: true })
   expect rows(inbox) == "rent, 2"
+}
+
+test "a message that doesn't match places its thread only if whole threads are shown" {
+  var inbox = sample()
+  inbox.set_filter(is_unread, :whole_groups)
+  expect inbox.update(5, message => message.sent = 50)
+  expect rows(inbox) == "rent, 2, 5, lunch, 1, 3" and inbox.placing_summary("rent") == 50
+  inbox.set_filter(is_unread, :matching_members)
+  expect rows(inbox) == "rent, 2, lunch, 1" and inbox.placing_summary("rent") == 20
+}
+
+test "a hidden thread that's emptied forgets that it was collapsed" {
+  var inbox = sample()
+  expect inbox.set_expanded("trip", false)
+  inbox.set_filter(is_unread, :matching_members)
+  expect inbox.move(4, "rent") and inbox.move(6, "rent")
+  expect inbox.match_count_in("trip") is none
+  expect inbox.move(4, "trip")
+  expect inbox.match_count_in("trip") == 0
+  inbox.clear_filter()
+  expect rows(inbox) == "trip, 4, lunch, 1, 3, rent, 6, 5, 2"
+}
+
+test "one put can move a message and stop it from matching" {
+  var inbox = sample()
+  inbox.set_filter(is_unread, :matching_members)
+  inbox.put(2, "trip", Message { sent: 60 })
+  expect rows(inbox) == "lunch, 1" and inbox.nearest_row(:item(2)) is none
+  expect inbox.match_count() == 1 and inbox.item_count() == 6 and inbox.shown_group_count() == 1
+  expect inbox.group_keys() == ["trip", "lunch", "rent"]
+}
+
+test "a thread that's hidden by losing a message comes back without its lone header" {
+  var inbox = filled(Inbox.new(NewestFirst {}, starts_expanded: false, drops_lone_headers: true))
+  inbox.set_filter(is_sent_since(_, 30), :whole_groups)
+  expect inbox.set_expanded("lunch", true)
+  expect rows(inbox) == "trip, lunch, 1, 3"
+  _ = inbox.remove(3)
+  expect rows(inbox) == "trip"
+  inbox.clear_filter()
+  expect rows(inbox) == "trip, rent, 1"
+  expect inbox.row_of(:group("lunch")) is none and inbox.nearest_row(:group("lunch")) == 2
+}
+
+test "a copy has its own items and its own filter" {
+  var original = sample()
+  original.set_filter(is_unread, :matching_members)
+  var inbox = copy original
+  _ = inbox.remove(2)
+  expect inbox.set_expanded("lunch", false)
+  expect rows(inbox) == "lunch"
+  inbox.clear_filter()
+  expect rows(inbox) == "trip, 6, 4, lunch, rent, 5"
+  expect original.has_filter() and original.item_count() == 6
+  expect rows(original) == "rent, 2, lunch, 1"
 }

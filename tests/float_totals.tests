@@ -78,6 +78,33 @@ test "a total that isn't a number goes last, and recovers once the member to bla
   expect accounts.group_keys() == ["a", "b"]
 }
 
+test "totals that round to the same float tie, until the difference is large enough to show" {
+  var accounts = Accounts.new(HighestTotal {})
+  pay(edit accounts, 1, "a", 1e16)
+  pay(edit accounts, 2, "b", 1e16)
+  pay(edit accounts, 3, "b", 1.0)
+  expect total_of(accounts, "a") == 1e16 and total_of(accounts, "b") == 1e16
+  expect accounts.group_keys() == ["a", "b"]
+
+  pay(edit accounts, 4, "b", 1.0)
+  expect total_of(accounts, "b") == 10_000_000_000_000_002.0 and accounts.group_keys() == ["b", "a"]
+}
+
+test "a total that's too large for a float sorts as infinity, and can come back" {
+  var accounts = Accounts.new(HighestTotal {})
+  pay(edit accounts, 1, "a", F64.max_value())
+  pay(edit accounts, 2, "a", F64.max_value())
+  pay(edit accounts, 3, "b", F64.infinity())
+  expect total_of(accounts, "a") == F64.infinity() and total_of(accounts, "b") == F64.infinity()
+  expect accounts.group_keys() == ["a", "b"]
+
+  pay(edit accounts, 4, "a", -F64.max_value())
+  expect total_of(accounts, "a") == F64.max_value() and accounts.group_keys() == ["b", "a"]
+
+  pay(edit accounts, 5, "b", -F64.infinity())
+  expect total_of(accounts, "b")?.is_nan() == true and accounts.group_keys() == ["a", "b"]
+}
+
 fn tenths(count: Int) -> Accounts {
   var accounts = Accounts.new(HighestTotal {})
   for key in 0..count { pay(edit accounts, key, "a", 0.1) }
