@@ -2,6 +2,7 @@
 import groups { FilterScope }
 
 import ./messages { Inbox, Message, NewestFirst, is_sent_since, is_unread, mark, rows }
+import ./refused { Refused }
 
 fn filled(take empty: Inbox) -> Inbox {
   var inbox = empty
@@ -21,7 +22,7 @@ test "a collection starts with no filter" {
   expect not inbox.has_filter() and rows(inbox) == "trip, 6, 4, lunch, 1, 3, rent, 5, 2"
   expect inbox.match_count() == 6 and inbox.shown_group_count() == 3
   expect inbox.match_count_in("lunch") == 2 and inbox.match_count_in("work") is none
-  expect inbox.placing_summary("lunch") == 30 and inbox.placing_summary("work") is none
+  expect inbox.placing_summary("lunch")?.newest == 30 and inbox.placing_summary("work") is none
 }
 
 test "matching members are shown alone, and place their threads" {
@@ -31,7 +32,7 @@ test "matching members are shown alone, and place their threads" {
   expect inbox.row_of(:item(3)) is none and inbox.nearest_row(:item(3)) == 2
   expect inbox.row_of(:item(4)) is none and inbox.nearest_row(:item(4)) is none
   expect inbox.row_of(:group("trip")) is none and inbox.nearest_row(:group("trip")) is none
-  expect inbox.placing_summary("lunch") == 10 and inbox.summary("lunch") == 30
+  expect inbox.placing_summary("lunch")?.newest == 10 and inbox.summary("lunch")?.newest == 30
   expect inbox.placing_summary("trip") is none
   expect inbox.match_count() == 2 and inbox.shown_group_count() == 2
   expect inbox.match_count_in("lunch") == 1 and inbox.match_count_in("trip") == 0
@@ -44,7 +45,7 @@ test "a whole thread comes and goes with its matching message" {
   var inbox = sample()
   inbox.set_filter(is_unread, :whole_groups)
   expect rows(inbox) == "lunch, 1, 3, rent, 5, 2"
-  expect inbox.placing_summary("lunch") == 30 and inbox.match_count() == 2
+  expect inbox.placing_summary("lunch")?.newest == 30 and inbox.match_count() == 2
   mark(edit inbox, 6, unread: true)
   mark(edit inbox, 1, unread: false)
   expect rows(inbox) == "trip, 6, 4, rent, 5, 2"
@@ -62,8 +63,6 @@ test "a hidden thread can be collapsed, and stays so" {
   expect rows(inbox) == "trip, lunch, 1, 3, rent, 5, 2"
 }
 
-data Refused {}
-
 test "a collapsed thread comes back collapsed, and a failed edit changes nothing" {
   var inbox = sample()
   expect inbox.set_expanded("rent", false)
@@ -79,7 +78,7 @@ test "a collapsed thread comes back collapsed, and a failed edit changes nothing
   expect rows(inbox) == "lunch, 1"
   mark(edit inbox, 5, unread: true)
   expect rows(inbox) == "rent, lunch, 1" and inbox.is_expanded("rent") == false
-  expect inbox.placing_summary("rent") == 15
+  expect inbox.placing_summary("rent")?.newest == 15
 }
 
 test "ties and moves work under a filter" {
@@ -118,9 +117,9 @@ test "a message that doesn't match places its thread only if whole threads are s
   var inbox = sample()
   inbox.set_filter(is_unread, :whole_groups)
   expect inbox.update(5, message => message.sent = 50)
-  expect rows(inbox) == "rent, 2, 5, lunch, 1, 3" and inbox.placing_summary("rent") == 50
+  expect rows(inbox) == "rent, 2, 5, lunch, 1, 3" and inbox.placing_summary("rent")?.newest == 50
   inbox.set_filter(is_unread, :matching_members)
-  expect rows(inbox) == "rent, 2, lunch, 1" and inbox.placing_summary("rent") == 20
+  expect rows(inbox) == "rent, 2, lunch, 1" and inbox.placing_summary("rent")?.newest == 20
 }
 
 test "a hidden thread that's emptied forgets that it was collapsed" {

@@ -1,25 +1,6 @@
 // Examples of each rule, on an inbox.
-import groups { Groups, Rank, Ranking }
-
-data Message { sent: Int, is_unread: Bool = false }
-data Thread { newest: Int, unread: Int }
-
-type NewestFirst {}
-
-NewestFirst is Ranking {
-  fn summarize(self, message: Message) -> Thread {
-    Thread { newest: message.sent, unread: Int(message.is_unread) }
-  }
-
-  fn combine(self, first: Thread, second: Thread) -> Thread {
-    Thread { newest: max(first.newest, second.newest), unread: first.unread + second.unread }
-  }
-
-  fn rank_group(self, thread: Thread) -> Rank<Int> { :descending(thread.newest) }
-  fn rank_item(self, message: Message) -> Rank<Int> { :ascending(message.sent) }
-}
-
-type Inbox = Groups<Int, Text, NewestFirst>
+import ./messages { Inbox, Message, NewestFirst, Thread }
+import ./refused { Refused }
 
 fn sample() -> Inbox {
   var inbox = Inbox.new(NewestFirst {})
@@ -76,8 +57,6 @@ test "editing a message refreshes its thread's summary and place" {
   expect inbox.update(3, message => message.sent = 5)
   expect inbox.group_keys() == ["rent", "lunch"] and inbox.member_keys("lunch") == [3, 1]
 }
-
-data Refused {}
 
 test "an edit that fails halfway changes nothing" {
   var inbox = sample()

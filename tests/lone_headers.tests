@@ -25,7 +25,7 @@ test "a thread with one message takes just that message's row" {
   expect inbox.drops_lone_headers() and rows(inbox) == "4, lunch, 1, 3, 2, 5"
   expect inbox.row_of(:item(2)) == 4 and inbox.key_at(6) is none
   expect inbox.row_of(:group("rent")) is none and inbox.nearest_row(:group("rent")) == 4
-  expect inbox.shown_group_count() == 4 and inbox.placing_summary("trip") == 40
+  expect inbox.shown_group_count() == 4 and inbox.placing_summary("trip")?.newest == 40
 }
 
 test "a header comes and goes with its thread's second message" {

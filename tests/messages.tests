@@ -2,13 +2,20 @@
 import groups { Groups, Rank, Ranking }
 
 pub data Message { sent: Int, is_unread: Bool = false }
+pub data Thread { newest: Int, unread: Int }
 
 pub data NewestFirst {}
 
 pub NewestFirst is Ranking {
-  fn summarize(self, message: Message) -> Int { message.sent }
-  fn combine(self, first: Int, second: Int) -> Int { max(first, second) }
-  fn rank_group(self, newest: Int) -> Rank<Int> { :descending(newest) }
+  fn summarize(self, message: Message) -> Thread {
+    Thread { newest: message.sent, unread: Int(message.is_unread) }
+  }
+
+  fn combine(self, first: Thread, second: Thread) -> Thread {
+    Thread { newest: max(first.newest, second.newest), unread: first.unread + second.unread }
+  }
+
+  fn rank_group(self, thread: Thread) -> Rank<Int> { :descending(thread.newest) }
   fn rank_item(self, message: Message) -> Rank<Int> { :ascending(message.sent) }
 }
 

@@ -3,6 +3,8 @@
 import groups { FilterScope, Groups, Rank, Ranking, RowKey }
 import random
 
+import ./refused { Refused }
+
 // With so few values, generated steps often name the same item, and ranks often tie.
 type ItemKey = Int where 0 <= it < 8
 type GroupKey = Int where 0 <= it < 4
@@ -36,8 +38,6 @@ fn is_match(card: Card, query: Query) -> Bool {
 }
 
 data Search { query: Query, scope: FilterScope }
-
-data Refused {}
 
 type Step =
   | put(ItemKey, GroupKey, Score, Bool)
