@@ -6,16 +6,16 @@ import groups { FilterScope, Groups, Rank, Ranking }
 
 data Payment { day: Int, amount: i32 }
 
-type HighestTotal {}
+type HighestIntegerTotal {}
 
-HighestTotal is Ranking {
+HighestIntegerTotal is Ranking {
   fn summarize(self, payment: Payment) -> i32 { payment.amount }
   fn combine(self, first: i32, second: i32) -> i32 { first + second }
   fn rank_group(self, total: i32) -> Rank<i32> { :descending(total) }
   fn rank_item(self, payment: Payment) -> Rank<Int> { :ascending(payment.day) }
 }
 
-type Accounts = Groups<Int, Int, HighestTotal>
+type Accounts = Groups<Int, Int, HighestIntegerTotal>
 
 type Query = positive | negative | even_day
 
@@ -28,7 +28,7 @@ fn is_match(payment: Payment, query: Query) -> Bool {
 }
 
 test "a group may fill its sum in both directions" {
-  var accounts = Accounts.new(HighestTotal {})
+  var accounts = Accounts.new(HighestIntegerTotal {})
   amounts: [i32; 4] = [2_000_000_000, -2_000_000_000, 147_483_647, -147_483_648]
   for at, amount in amounts { accounts.put(1 + at, 0, Payment { day: at, amount }) }
   expect accounts.summary(0) == -1
@@ -66,7 +66,7 @@ fn total_of(payments: [Payment]) -> i32? {
 // A new amount often takes all the room that's left, so counting any member twice would overflow,
 // and so would counting an amount beside the one that it replaces.
 test "no edit or filter overflows, however full the groups are" (seed: u32, scope: FilterScope) {
-  var accounts = Accounts.new(HighestTotal {}), model = Model(), rng = random.new(seed)
+  var accounts = Accounts.new(HighestIntegerTotal {}), model = Model(), rng = random.new(seed)
   var query: Query? = none
   for _ in 0..200 {
     key = rng.below(24)

@@ -1,20 +1,23 @@
-// Floats give ranks that can't be compared, and sums that aren't associative. Neither may lose an
-// item or leave a row behind.
+// Rankings that are awkward on purpose, and aren't ones to copy: ranks that can't be compared, a
+// `combine` that isn't associative, and a summary that depends on the members' order. None may lose
+// an item or leave a row behind.
 import groups { FilterScope, Groups, Rank, Ranking }
 
-type HighestTotal {}
+// Adding floats with `+` isn't associative, and may give a NaN. tests/float_totals.tests has the
+// way to total them that README.md shows.
+type HighestPlainSum {}
 
-HighestTotal is Ranking {
+HighestPlainSum is Ranking {
   fn summarize(self, amount: F64) -> F64 { amount }
   fn combine(self, first: F64, second: F64) -> F64 { first + second }
   fn rank_group(self, total: F64) -> Rank<F64> { :descending(total) }
   fn rank_item(self, amount: F64) -> Rank<F64> { :ascending(amount) }
 }
 
-type Totals = Groups<Int, Int, HighestTotal>
+type Totals = Groups<Int, Int, HighestPlainSum>
 
 test "a group whose rank is NaN goes last, until the cause is removed" {
-  var totals = Totals.new(HighestTotal {})
+  var totals = Totals.new(HighestPlainSum {})
   totals.put(1, 10, 5.0)
   totals.put(2, 20, -1.0)
   totals.put(0, 10, 0.0 / 0.0)
@@ -25,7 +28,7 @@ test "a group whose rank is NaN goes last, until the cause is removed" {
 
 test "rows and keys agree, whatever the floats are" (picks: List<(u8, u8, u8)>) {
   amounts = [0.0, -0.0, 0.1, 1e308, -1e308, F64.infinity(), -F64.infinity(), 0.0 / 0.0]
-  var totals = Totals.new(HighestTotal {})
+  var totals = Totals.new(HighestPlainSum {})
   for (key, group, amount) in picks {
     totals.put(key % 12, group % 3, amounts[amount % 8])
     expect totals.row_count() == totals.item_count() + totals.group_count()
@@ -46,7 +49,7 @@ test "rows and keys agree under a filter, whatever the floats are" (
   picks: List<(u8, u8, u8, Bool)>,
 ) {
   amounts = [0.0, -0.0, 0.1, 1e308, -1e308, F64.infinity(), -F64.infinity(), 0.0 / 0.0]
-  var totals = Totals.new(HighestTotal {})
+  var totals = Totals.new(HighestPlainSum {})
   for (key, group, amount, is_new_limit) in picks {
     if is_new_limit {
       totals.set_filter(is_not_below(_, amounts[amount / 8 % 8]), scope)
@@ -64,7 +67,7 @@ test "rows and keys agree under a filter, whatever the floats are" (
 }
 
 test "equal groups may not tie on a sum of floats, but do follow the sums that they report" {
-  var totals = Totals.new(HighestTotal {}), amounts: List<F64> = [0.1, 0.2, 0.3, 0.6]
+  var totals = Totals.new(HighestPlainSum {}), amounts: List<F64> = [0.1, 0.2, 0.3, 0.6]
   for key, amount in amounts { totals.put(key, 10, amount) }
 
   // The second group gets the same amounts, in each of their 24 orders.
@@ -78,18 +81,20 @@ test "equal groups may not tie on a sum of floats, but do follow the sums that t
 
 data Payment { day: Int, amount: F64 }
 
-// Joining lists is associative, so this gets a first-to-last sum, at the cost of reading the group.
-type HighestListedTotal {}
+// A sum of floats depends on the order of its terms, so this shows whether a summary lists the
+// members in their own order or in the order that they were put. It's too slow and inexact for a
+// real total.
+type HighestSumInOrder {}
 
-HighestListedTotal is Ranking {
+HighestSumInOrder is Ranking {
   fn summarize(self, payment: Payment) -> List<F64> { [payment.amount] }
   fn combine(self, first: List<F64>, second: List<F64>) -> List<F64> { first + second }
   fn rank_group(self, amounts: List<F64>) -> Rank<F64> { :descending(amounts.sum()) }
   fn rank_item(self, payment: Payment) -> Rank<Int> { :ascending(payment.day) }
 }
 
-test "a summary that lists its floats gives the order from scratch, even where they cancel" {
-  var ledger = Groups<Int, Int, HighestListedTotal>.new(HighestListedTotal {})
+test "a summary follows the members' order, whichever order they were put in" {
+  var ledger = Groups<Int, Int, HighestSumInOrder>.new(HighestSumInOrder {})
   ledger.put(8, 10, Payment { day: 0, amount: 0.75 })
   ledger.put(9, 30, Payment { day: 0, amount: 1.0 })
 
