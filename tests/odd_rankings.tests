@@ -26,36 +26,39 @@ test "a group whose rank is NaN goes last, until the cause is removed" {
   expect totals.group_keys() == [10, 20] and totals.summary(10) == 5.0
 }
 
-test "rows and keys agree, whatever the floats are" (picks: List<(u8, u8, u8)>) {
-  amounts = [0.0, -0.0, 0.1, 1e308, -1e308, F64.infinity(), -F64.infinity(), 0.0 / 0.0]
-  var totals = Totals.new(HighestPlainSum {})
-  for (key, group, amount) in picks {
-    totals.put(key % 12, group % 3, amounts[amount % 8])
-    expect totals.row_count() == totals.item_count() + totals.group_count()
-    for row, shown in totals.keys_between(0, totals.row_count()) {
-      expect totals.row_of(shown) == row
-    }
-  }
+const awkward: [F64; 8] = [
+  0.0,
+  -0.0,
+  0.1,
+  1e308,
+  -1e308,
+  F64.infinity(),
+  -F64.infinity(),
+  F64.nan(),
+]
 
-  for key in 0..12 { _ = totals.remove(key) }
-  expect totals.row_count() == 0 and totals.group_count() == 0
-}
+type AmountIndex = Int where 0 <= it < 8
+
+// With so few keys and groups, generated steps often name the same ones.
+type ItemKey = Int where 0 <= it < 12
+type FloatGroup = Int where 0 <= it < 3
+
+// A put, which may come after a filter with a new limit.
+data FloatStep { key: ItemKey, group: FloatGroup, amount: AmountIndex, new_limit: AmountIndex? }
 
 // A NaN matches every limit.
 fn is_not_below(amount: F64, limit: F64) -> Bool { not (amount < limit) }
 
-test "rows and keys agree under a filter, whatever the floats are" (
-  scope: FilterScope,
-  picks: List<(u8, u8, u8, Bool)>,
-) {
-  amounts = [0.0, -0.0, 0.1, 1e308, -1e308, F64.infinity(), -F64.infinity(), 0.0 / 0.0]
+// With no scope, this never sets a filter.
+fn check_rows_and_keys(steps: [FloatStep], scope: FilterScope?) {
   var totals = Totals.new(HighestPlainSum {})
-  for (key, group, amount, is_new_limit) in picks {
-    if is_new_limit {
-      totals.set_filter(is_not_below(_, amounts[amount / 8 % 8]), scope)
+  for step in steps {
+    if scope is some(chosen) and step.new_limit is some(limit) {
+      totals.set_filter(is_not_below(_, awkward[limit]), chosen)
     }
 
-    totals.put(key % 12, group % 3, amounts[amount % 8])
+    totals.put(step.key, step.group, awkward[step.amount])
+    expect totals.has_filter() or totals.row_count() == totals.item_count() + totals.group_count()
     for row, shown in totals.keys_between(0, totals.row_count()) {
       expect totals.row_of(shown) == row
       if shown is :group(header) { expect (totals.match_count_in(header) else 0) > 0 }
@@ -63,7 +66,18 @@ test "rows and keys agree under a filter, whatever the floats are" (
   }
 
   for key in 0..12 { _ = totals.remove(key) }
-  expect totals.row_count() == 0 and totals.match_count() == 0
+  expect totals.row_count() == 0 and totals.group_count() == 0 and totals.match_count() == 0
+}
+
+test "rows and keys agree, whatever the floats are" (steps: List<FloatStep>) {
+  check_rows_and_keys(steps, none)
+}
+
+test "rows and keys agree under a filter, whatever the floats are" (
+  scope: FilterScope,
+  steps: List<FloatStep>,
+) {
+  check_rows_and_keys(steps, scope)
 }
 
 test "equal groups may not tie on a sum of floats, but do follow the sums that they report" {
@@ -119,56 +133,78 @@ Bracketed is Ranking {
   fn rank_item(self, amount: Int) -> Rank<Int> { :ascending(amount) }
 }
 
+type Brackets = Groups<Int, Int, Bracketed>
+
+// A step puts an item, or else removes it. Before that it may set a filter, and expand or collapse
+// a group.
+data Step { key: ItemKey, put: Put?, search: Search?, expansion: Expansion? }
+data Put { group: u8, amount: u8 }
+data Search { divisor: Divisor, scope: FilterScope }
+data Expansion { group: u8, is_expanded: Bool }
+
+type Divisor = Int where 1 <= it <= 4
+
+fn is_multiple(amount: Int, divisor: Int) -> Bool { amount % divisor == 0 }
+
+// Returns the amount that was removed, if any. Fewer groups make for deeper trees, and more groups
+// for more lone members.
+fn take_step(edit all: Brackets, step: Step, group_count: Int) -> Int? {
+  if step.search is some(Search { divisor, scope }) {
+    all.set_filter(is_multiple(_, divisor), scope)
+  }
+
+  if step.expansion is some(Expansion { group, is_expanded }) {
+    _ = all.set_expanded(group % group_count, is_expanded)
+  }
+
+  put = step.put else return all.remove(step.key)
+  all.put(step.key, put.group % group_count, put.amount)
+  none
+}
+
+fn Step.unfiltered(self) -> Step { Step { ..self, search: none } }
+
 test "a summary has each current member once and in order, even if combine isn't associative" (
-  steps: List<(u8, (u8, u8)?)>,
+  steps: List<Step>,
 ) {
-  var all = Groups<Int, Int, Bracketed>.new(Bracketed {}), model = Map<Int, (Int, Int)>()
-  for (key, placed) in steps {
-    if placed is some((group, amount)) {
-      all.put(key % 12, group % 2, amount)
-      model[key % 12] = (group % 2, amount)
-    } else {
-      _ = all.remove(key % 12)
-      _ = model.swap_remove(key % 12)
-    }
+  var all = Brackets.new(Bracketed {}), model = Map<Int, Put>()
+  for step in steps {
+    _ = take_step(edit all, step.unfiltered(), group_count: 2)
+    if step.put is some(put) { model[step.key] = put } else { _ = model.swap_remove(step.key) }
 
     for group in 0..2 {
-      amounts = model.values().filter(item => item.0 == group).map(item => item.1).sorted()
+      amounts = model.values().filter(put => put.group % 2 == group).map(put => put.amount).sorted()
       summary = all.summary(group) else ""
       expect summary.replace("(", "").replace(")", "") == amounts.map(n => "{n};").join("")
     }
   }
 }
 
-fn is_multiple(amount: Int, step: Int) -> Bool { amount % step == 0 }
-
 test "a filter leaves no trace, even on a summary that depends on the order of past edits" (
-  steps: List<(u8, (u8, u8)?, FilterScope?)>,
+  steps: List<Step>,
 ) {
-  var plain = Groups<Int, Int, Bracketed>.new(Bracketed {}), filtered = copy plain
-  for (key, placed, scope) in steps {
-    if scope is some(chosen) { filtered.set_filter(is_multiple(_, 2 + key % 3), chosen) }
-    if placed is some((group, amount)) {
-      plain.put(key % 12, group % 2, amount)
-      filtered.put(key % 12, group % 2, amount)
-    } else {
-      expect filtered.remove(key % 12) == plain.remove(key % 12)
-    }
+  var plain = Brackets.new(Bracketed {}), filtered = copy plain
+  for step in steps {
+    removed = take_step(edit plain, step.unfiltered(), group_count: 2)
+    expect take_step(edit filtered, step, group_count: 2) == removed
   }
 
   filtered.clear_filter()
   expect filtered.keys_between(0, 99) == plain.keys_between(0, 99)
-  for group in 0..2 { expect filtered.summary(group) == plain.summary(group) }
+  for group in 0..2 {
+    expect filtered.summary(group) == plain.summary(group)
+    expect filtered.member_keys(group) == plain.member_keys(group)
+  }
 }
 
 test "dropping headers changes nothing else, even if a summary depends on the order of past edits" (
-  steps: List<(u8, (u8, u8)?, FilterScope?, Bool?)>,
+  steps: List<Step>,
 ) {
-  var plain = Groups<Int, Int, Bracketed>.new(Bracketed {})
-  var dropping = Groups<Int, Int, Bracketed>.new(Bracketed {}, drops_lone_headers: true)
-  for (key, placed, scope, is_expanded) in steps {
-    take_step(edit plain, key % 12, placed, scope, is_expanded)
-    take_step(edit dropping, key % 12, placed, scope, is_expanded)
+  var plain = Brackets.new(Bracketed {})
+  var dropping = Brackets.new(Bracketed {}, drops_lone_headers: true)
+  for step in steps {
+    _ = take_step(edit plain, step, group_count: 4)
+    _ = take_step(edit dropping, step, group_count: 4)
 
     rows = plain.keys_between(0, 99)
     expect dropping.keys_between(0, 99) == rows.filter(row => {
@@ -182,21 +218,5 @@ test "dropping headers changes nothing else, even if a summary depends on the or
       expect dropping.summary(group) == plain.summary(group)
       expect dropping.placing_summary(group) == plain.placing_summary(group)
     }
-  }
-}
-
-fn take_step(
-  edit all: Groups<Int, Int, Bracketed>,
-  key: Int,
-  placed: (u8, u8)?,
-  scope: FilterScope?,
-  is_expanded: Bool?,
-) {
-  if scope is some(chosen) { all.set_filter(is_multiple(_, 1 + key % 3), chosen) }
-  if is_expanded is some(chosen) { _ = all.set_expanded(key % 4, chosen) }
-  if placed is some((group, amount)) {
-    all.put(key, group % 4, amount)
-  } else {
-    _ = all.remove(key)
   }
 }
