@@ -1,6 +1,9 @@
 // Times each call on a million items, in one huge group, in many small ones and in between. With an
 // argument, `matching_members` or `whole_groups`, it does so under a filter that half of them
 // match. With `drop` as its last argument, it drops lone headers.
+//
+// test/growth.py runs its own calls in this file. It relies on the names `Groups`, `NewestFirst`
+// and `is_even`, and on an item being an Int.
 import random
 
 import groups { FilterScope, Groups, Rank, Ranking }

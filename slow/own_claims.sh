@@ -3,15 +3,8 @@
 # filter. Only a claim that needs a header has to say that none is dropped, as README.md tells it to.
 # It has to prove the package's claims for its own types too, which takes a minute or so.
 set -eu
+. test/support/scratch_program.sh
 
-package=$PWD
-program=$(mktemp -d)
-trap 'rm -rf "$program"' EXIT
-cd "$program"
-
-stet new . tool empty
-stet add "$package" local/groups
-rm -f src/*.tests
 cat > src/main.stet <<'END'
 import local/groups { Groups, Rank, Ranking }
 

@@ -1,14 +1,13 @@
 #!/usr/bin/env python3
 """Edits and lookups take logarithmic time under any filter, and setting one is like a sort.
 
-This counts each call's work with `stet eval --cost`, which doesn't depend on how busy the machine
-is, on a small collection and on one that's 64 times as large. With the argument `drop`, the
-collections drop lone headers.
+This counts each call's work on a small collection and on one that's 64 times as large. With the
+argument `drop`, the collections drop lone headers. The calls use the names in bench/main.stet.
 """
-import json
-import subprocess
 import sys
 from itertools import product
+
+from support.cost import work_after
 
 SMALL, LARGE = 2500, 2500 * 64
 
@@ -75,19 +74,9 @@ FILLED = (
 )
 
 
-def work_of(size, group_count, setup, statements):
-    """Returns the work of each statement, without that of filling and setting up the collection."""
-    start = f"size = {size}; groups = {group_count}; var inbox = filled(size, groups); {setup}"
-    lines = [FILLED, start] + [f"  {statement}" for statement in statements]
-
-    command = ["stet", "eval", "bench/main.stet", "--cost", "--json", "--for", "5m"]
-    run = subprocess.run(command, input="\n".join(lines), text=True, capture_output=True)
-    cases = [case for line in json.loads(run.stdout)["lines"] for case in line["cases"]]
-    if [case["ending"] for case in cases] != ["finished"] * (1 + len(statements)):
-        sys.exit(f"not every call finished:\n{run.stdout}{run.stderr}")
-
-    filling, *calls = [case["work"] for case in cases]
-    return [work - filling for work in calls]
+def start(size, group_count, setup):
+    """Returns the line that fills a collection and sets it up."""
+    return f"size = {size}; groups = {group_count}; var inbox = filled(size, groups); {setup}"
 
 
 # Each has a name, a statement, and the most that its work may grow.
@@ -103,8 +92,10 @@ CHECKS = [
 statements = [statement for _, statement, _ in CHECKS]
 is_too_slow = False
 for (shape, group_count), (filter_name, setup) in product(SHAPES.items(), FILTERS.items()):
-    small_work = work_of(SMALL, group_count, setup, statements)
-    large_work = work_of(LARGE, group_count, setup, statements)
+    small_work, large_work = (
+        work_after("bench/main.stet", start(size, group_count, setup), statements, [FILLED])
+        for size in [SMALL, LARGE]
+    )
     for (name, _, most_growth), small, large in zip(CHECKS, small_work, large_work):
         is_ok = 0 < large <= small * most_growth
         is_too_slow |= not is_ok

@@ -1,15 +1,8 @@
 #!/bin/sh
 # A thread of a million messages appears and disappears 100,000 times in a few seconds at most.
 set -eu
+. test/support/scratch_program.sh
 
-package=$PWD
-program=$(mktemp -d)
-trap 'rm -rf "$program"' EXIT
-cd "$program"
-
-stet new . tool empty
-stet add "$package" local/groups
-rm -f src/*.tests
 cat > src/main.stet <<'END'
 import local/groups { Groups, Rank, Ranking }
 

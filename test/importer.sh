@@ -3,15 +3,8 @@
 # and its counts can overflow, so it would be refused if the package left it proofs to make, as a
 # `proved require` on a `pub` function or a `must not panic` would.
 set -eu
+. test/support/scratch_program.sh
 
-package=$PWD
-program=$(mktemp -d)
-trap 'rm -rf "$program"' EXIT
-cd "$program"
-
-stet new . tool empty
-stet add "$package" local/groups
-rm -f src/*.tests
 cat > src/main.stet <<'END'
 import local/groups { Groups, Rank, Ranking }
 

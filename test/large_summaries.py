@@ -3,10 +3,10 @@
 
 A claim says that a lookup never ranks a summary. This would also notice one that copied it.
 """
-import json
-import subprocess
 import sys
 from itertools import product
+
+from support.cost import work_after
 
 # The two put the groups in different orders, so a lookup may go one level further down.
 MOST_RATIO = 1.5
@@ -27,28 +27,21 @@ LOOKUPS = [f"{call}({key})" for call, key in product(["row_of", "nearest_row"], 
 ]
 
 
-def work_of(ranking, setting, setup):
-    """Returns the work of each lookup, without that of filling and setting up the collection."""
-    start = (
+def start(ranking, setting, setup):
+    """Returns the line that fills a collection and sets it up."""
+    return (
         f"var teams = Groups<Int, Text, {ranking}>.new({ranking} {{}}, {setting});"
         f" for (team, score) in entries() {{ teams.put(score.turn, team, score) }}; {setup}"
     )
-    lines = [start] + [f"  for _ in 0..32 {{ _ = teams.{lookup} }}" for lookup in LOOKUPS]
-
-    command = ["stet", "eval", "tests/median.tests", "--cost", "--json", "--for", "5m"]
-    run = subprocess.run(command, input="\n".join(lines), text=True, capture_output=True)
-    cases = [case for line in json.loads(run.stdout)["lines"] for case in line["cases"]]
-    if [case["ending"] for case in cases] != ["finished"] * len(lines):
-        sys.exit(f"not every call finished:\n{run.stdout}{run.stderr}")
-
-    filling, *lookups = [case["work"] for case in cases]
-    return [work - filling for work in lookups]
 
 
+statements = [f"for _ in 0..32 {{ _ = teams.{lookup} }}" for lookup in LOOKUPS]
 is_too_slow = False
 for setting, (name, setup) in product(SETTINGS, FILTERS.items()):
-    small_work = work_of("HighestAmount", setting, setup)
-    large_work = work_of("HighestMedian", setting, setup)
+    small_work, large_work = (
+        work_after("tests/median.tests", start(ranking, setting, setup), statements)
+        for ranking in ["HighestAmount", "HighestMedian"]
+    )
     for lookup, small, large in zip(LOOKUPS, small_work, large_work):
         is_ok = 0 < large <= small * MOST_RATIO
         is_too_slow |= not is_ok

@@ -1,15 +1,8 @@
 #!/bin/sh
 # README.md's examples run as they're written, in a program that adds the package.
 set -eu
+. test/support/scratch_program.sh
 
-package=$PWD
-program=$(mktemp -d)
-trap 'rm -rf "$program"' EXIT
-cd "$program"
-
-stet new . tool empty
-stet add "$package" local/groups
-rm -f src/*.tests
 examples() { sed -n '/^```stet$/,/^```$/p' | sed 's/^```.*//'; }
 
 # The example of float totals stands alone, and each of the others goes on from the one before.

@@ -1,4 +1,5 @@
-// Totals of floats, made as README.md says to make them.
+// Totals of floats, made as README.md says to make them. test/readme.sh checks that `HighestTotal`
+// is the one in README.md, and test/float_totals.py calls `tenths` and `total_of`.
 import big { Integer }
 import math { ExactSum }
 import random
