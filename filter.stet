@@ -26,11 +26,11 @@ fn Filter.new(
   scope: FilterScope,
   items: Map<K, Member<G, R.Item>>,
   groups: Map<G, Group<K, R>>,
-  rules: Rules<R>,
+  settings: Settings<R>,
 ) -> Filter<K, G, R> {
-  proved require are_grouped(items, groups, rules)
+  proved require are_grouped(items, groups, settings.ranker)
 
-  claim result.follows(items, groups, rules)
+  claim result.follows(items, groups, settings)
   claim identical(result.is_match, old is_match) and result.scope == scope
 
   var filter = Filter<K, G, R> {
@@ -43,7 +43,7 @@ fn Filter.new(
 
   for key, group in groups {
     invariant identical(filter.is_match, old is_match) and filter.scope == scope
-    invariant filter.is_sound(rules)
+    invariant filter.is_sound(settings.ranker)
     invariant filter.match_count + _rest.entry_list().sum(g => g.value.members.rows()) <= items.size
     invariant filter.outline.rows()
         + _rest.entry_list().sum(g => g.value.members.rows())
@@ -51,13 +51,13 @@ fn Filter.new(
       <= items.size + groups.size
     invariant every other: G {
       if groups.has(other) and not _rest.has(other) {
-        filter.follows_group(other, groups.get(other), items, rules)
+        filter.follows_group(other, groups.get(other), items, settings)
       } else {
         not filter.matches.has(other) and filter.outline.get(other) is none
       }
     }
 
-    filter.add_group(key, group, items, rules)
+    filter.add_group(key, group, items, settings)
   }
 
   filter
@@ -69,15 +69,15 @@ fn Filter.add_group(
   key: G,
   group: Group<K, R>,
   items: Map<K, Member<G, R.Item>>,
-  rules: Rules<R>,
+  settings: Settings<R>,
 ) {
-  proved require @is_sound(rules) and not @matches.has(key) and @outline.get(key) is none
-  proved require group.lists(key, items, rules) and group.is_ranked(rules)
+  proved require @is_sound(settings.ranker) and not @matches.has(key) and @outline.get(key) is none
+  proved require group.lists(key, items, settings.ranker) and group.is_ranked(settings.ranker)
   proved require fits(@match_count + group.members.rows())
     and fits(@outline.rows() + 1 + group.members.rows())
 
-  claim @is_sound(rules) and @keeps_groups_of(old self, except: key)
-  claim @follows_group(key, group, items, rules)
+  claim @is_sound(settings.ranker) and @keeps_groups_of(old self, except: key)
+  claim @follows_group(key, group, items, settings)
   claim @match_count <= old @match_count + group.members.rows()
   claim @outline.rows() <= old @outline.rows() + 1 + group.members.rows()
 
@@ -87,14 +87,14 @@ fn Filter.add_group(
     invariant identical(entries[..], @matching_entries(group.members.entries()[..at], items))
 
     item = items[member].item
-    if @is_match(item) { entries.push(member_entry(member, item, rules.ranking)) }
+    if @is_match(item) { entries.push(settings.ranker.member_entry(member, item)) }
   }
 
   if entries.is_empty() { return }
-  @matches[key] = Matches { members: Tree.of_sorted(entries, rules) }
-  proof matches_are_indexed(self, key, group, items, rules)
+  @matches[key] = Matches { members: Tree.of_sorted(entries, settings.ranker) }
+  proof matches_are_indexed(self, key, group, items, settings.ranker)
   @match_count += entries.size
-  @reposition(key, group, none, rules)
+  @reposition(key, group, none, settings)
 }
 
 // Follows the putting of an item in a group, whose entry was `before`. The group has the item
@@ -107,47 +107,47 @@ fn Filter.put(
   group: Group<K, R>,
   before: Entry<R.GroupRank, G, ()>?,
   items: Map<K, Member<G, R.Item>>,
-  rules: Rules<R>,
+  settings: Settings<R>,
 ) {
-  proved require @is_ready(group_key, items, rules) and @outline.get(group_key) == before
+  proved require @is_ready(group_key, items, settings.ranker) and @outline.get(group_key) == before
   proved require (items.get(key)?.group else group_key) == group_key
-  proved require 0 < group.members.rows() <= items.size + 1 and group.is_ranked(rules)
+  proved require 0 < group.members.rows() <= items.size + 1 and group.is_ranked(settings.ranker)
 
-  claim @is_put_of(old self, key, item, group_key, group, rules)
+  claim @is_put_of(old self, key, item, group_key, group, settings)
   claim identical(@is_match, old @is_match) and @scope == old @scope
 
-  if items.get(key) is some(replaced) { @remove(key, group_key, replaced.item, rules) }
-  @add(key, group_key, item, rules)
-  @reposition(group_key, group, before, rules)
+  if items.get(key) is some(replaced) { @remove(key, group_key, replaced.item, settings.ranker) }
+  @add(key, group_key, item, settings.ranker)
+  @reposition(group_key, group, before, settings)
 }
 
 // Indexes an item if it matches. Its group then has to be repositioned.
-fn Filter.add(edit self, key: K, group: G, item: R.Item, rules: Rules<R>) {
-  proved require @has_sound_index(rules) and @entry(group, key) is none and fits(@match_count + 1)
+fn Filter.add(edit self, key: K, group: G, item: R.Item, ranker: Ranker<R>) {
+  proved require @has_sound_index(ranker) and @entry(group, key) is none and fits(@match_count + 1)
 
-  claim @has_sound_index(rules) and @keeps_index_of(old self, group, except: key)
-  claim identical(@entry(group, key), @entry_for(key, item, rules))
+  claim @has_sound_index(ranker) and @keeps_index_of(old self, group, except: key)
+  claim identical(@entry(group, key), @entry_for(key, item, ranker))
   claim (@matches.get(group)?.members.rows() else 0) <= @match_count <= old @match_count + 1
 
   if not @is_match(item) { return }
   edit matching = @matches.get_or_insert(group, Matches { members: Tree.new() })
-  matching.members.insert(member_entry(key, item, rules.ranking), rules)
+  matching.members.insert(ranker.member_entry(key, item), ranker)
   @match_count += 1
 }
 
 // Undoes `add`. The test is run again, which is sound since a stored function has no effects.
-fn Filter.remove(edit self, key: K, group: G, item: R.Item, rules: Rules<R>) {
-  proved require @has_sound_index(rules)
-  proved require identical(@entry(group, key), @entry_for(key, item, rules))
+fn Filter.remove(edit self, key: K, group: G, item: R.Item, ranker: Ranker<R>) {
+  proved require @has_sound_index(ranker)
+  proved require identical(@entry(group, key), @entry_for(key, item, ranker))
 
-  claim @has_sound_index(rules) and @keeps_index_of(old self, group, except: key)
+  claim @has_sound_index(ranker) and @keeps_index_of(old self, group, except: key)
   claim @entry(group, key) is none
   claim (@matches.get(group)?.members.rows() else 0) <= @match_count <= old @match_count
 
   if not @is_match(item) { return }
   edit matching = @matches.get(group) else panic("a matching item is indexed")
   proof key_is_found(matching.members, key)
-  matching.members.remove(member_place(key, item, rules.ranking), rules)
+  matching.members.remove(ranker.member_place(key, item), ranker)
   if matching.members.rows() == 0 { _ = @matches.swap_remove(group) }
   @match_count -= 1
 }
@@ -158,27 +158,27 @@ fn Filter.reposition(
   key: G,
   group: Group<K, R>,
   before: Entry<R.GroupRank, G, ()>?,
-  rules: Rules<R>,
+  settings: Settings<R>,
 ) {
   proved require @outline.is_valid(NoSummary {}) and @outline.get(key) == before
-  proved require group.is_ranked(rules)
+  proved require group.is_ranked(settings.ranker)
   proved require fits(@outline.rows() + 1 + (@shown_members(key, group)?.rows() else 0))
 
   claim @outline.is_valid(NoSummary {}) and @keeps_groups_of(old self, except: key)
   claim identical(@matches.get(key)?.members, (old self).matches.get(key)?.members)
-  claim if (@shown_members(key, group)?.rows() else 1) > 0 { @outlines(key, group, rules) }
-  claim if not @matches.has(key) { @outlines(key, none, rules) }
-  claim every other: Rules<R> { @has_sound_index(other) == (old self).has_sound_index(other) }
+  claim if (@shown_members(key, group)?.rows() else 1) > 0 { @outlines(key, group, settings) }
+  claim if not @matches.has(key) { @outlines(key, none, settings) }
+  claim every other: Ranker<R> { @has_sound_index(other) == (old self).has_sound_index(other) }
   claim @outline.rows() <= old @outline.rows() + 1 + (@shown_members(key, group)?.rows() else 0)
 
   if edit @matches.get(key) is some(matching) {
     matching.rank = match @scope {
-      :matching_members => rank_of(matching.members, rules.ranking)
+      :matching_members => settings.ranker.rank_of(matching.members)
       :whole_groups => group.rank
     }
   }
 
-  reposition(edit @outline, before, @outline_entry(key, group, rules))
+  reposition(edit @outline, before, @outline_entry(key, group, settings))
 }
 
 // Returns the members that place a group, and that it shows if it's expanded, or none if it's
@@ -199,15 +199,21 @@ fn Filter.outline_entry(
   self,
   key: G,
   group: Group<K, R>,
-  rules: Rules<R>,
+  settings: Settings<R>,
 ) -> Entry<R.GroupRank, G, ()>? {
   proved require fits(1 + (@shown_members(key, group)?.rows() else 0))
-  claim if @outlines(key, group, rules) or @outlines(key, none, rules) {
+  claim if @outlines(key, group, settings) or @outlines(key, none, settings) {
     result == @outline.get(key)
   }
 
   matching = try @matches.get(key)
-  group_entry(key, matching.rank, matching.shown_members(group, @scope), group.is_expanded, rules)
+  group_entry(
+    key,
+    matching.rank,
+    matching.shown_members(group, @scope),
+    group.is_expanded,
+    settings,
+  )
 }
 
 // Says whether a shown group leaves this member out.

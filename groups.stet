@@ -50,8 +50,7 @@ pub type FilterScope =
 
 // Items with keys of type K, in groups with keys of type G.
 pub type Groups<K: Key + Ordered + Copy + Owned, G: Key + Ordered + Copy + Owned, R: Ranking> {
-  rules: Rules<R>,
-  starts_expanded: Bool,
+  settings: Settings<R>,
   items: Map<K, Member<G, R.Item>>,
   groups: Map<G, Group<K, R>>,
   // Has an entry for each group, which spans all the rows that it has when there's no filter.
@@ -61,25 +60,23 @@ pub type Groups<K: Key + Ordered + Copy + Owned, G: Key + Ordered + Copy + Owned
   // Each group has just the items that were put in it, in order, and none is empty.
   claim every _, member in @items { @groups.has(member.group) }
   claim every key, group in @groups {
-    group.lists(key, @items, @rules) and group.members.entries().size > 0
+    group.lists(key, @items, @settings.ranker) and group.members.entries().size > 0
   }
-  claim every _, group in @groups { group.is_ranked(@rules) }
+  claim every _, group in @groups { group.is_ranked(@settings.ranker) }
   // The outline has just the groups that exist, in order, with their current places and sizes.
   claim @outline.is_valid(NoSummary {})
   claim every key, group in @groups {
     @outline.get(key) is some(entry)
-      and spans_group(entry, key, group.members, group.is_expanded, @rules)
+      and spans_group(entry, key, group.members, group.is_expanded, @settings)
   }
   claim every key: G { @groups.has(key) or @outline.get(key) is none }
   // Each item and each visible row is counted once, so no count can overflow.
   claim @groups.values().sum(group => group.members.rows()) == @items.size
-  claim @groups.values().sum(group => group.shown_rows(@rules)) == @outline.rows()
+  claim @groups.values().sum(group => group.shown_rows(@settings)) == @outline.rows()
   // A filter has just the items that match, and the groups that they're in.
-  claim if @filter is some(filter) { filter.follows(@items, @groups, @rules) }
+  claim if @filter is some(filter) { filter.follows(@items, @groups, @settings) }
   // Its settings never change.
-  claim every method {
-    identical(@rules, old @rules) and @starts_expanded == old @starts_expanded
-  }
+  claim every method { identical(@settings, old @settings) }
   claim every method except [set_filter, clear_filter] { @keeps_filter_of(old self) }
 
 type Member<G: Owned, Item: Owned> { group: G, item: Item }
@@ -92,23 +89,52 @@ type Group<K: Key + Ordered + Copy + Owned, R: Ranking> {
   rank: Rank<R.GroupRank>,
 }
 
-type Members<K: Ordered + Copy + Owned, R: Ranking> = Tree<R.ItemRank, K, Rules<R>>
+type Members<K: Ordered + Copy + Owned, R: Ranking> = Tree<R.ItemRank, K, Ranker<R>>
 type Outline<G: Ordered + Copy + Owned, R: Ranking> = Tree<R.GroupRank, G, NoSummary>
 
-type Rules<R: Ranking> { ranking: R, drops_lone_headers: Bool }
+// What a collection was made with. `Groups.new` says what the two choices mean.
+type Settings<R: Ranking> { ranker: Ranker<R>, starts_expanded: Bool, drops_lone_headers: Bool }
 
 // Says whether a group that's shown has a header. A collapsed one always does, since that's all
 // that's left of it.
-fn Rules.has_header(self, member_count: Size, is_expanded: Bool) -> Bool {
+fn Settings.has_header(self, member_count: Size, is_expanded: Bool) -> Bool {
   not (@drops_lone_headers and is_expanded and member_count == 1)
 }
 
-Rules<R> is Combiner {
+// The caller's Ranking, in the form that the trees of members need. A tree takes a Combiner, and a
+// caller's type can only be made one by wrapping it.
+type Ranker<R: Ranking> { ranking: R }
+
+Ranker<R> is Combiner {
   fn combine(self, first: R.Summary, second: R.Summary) -> R.Summary {
     @ranking.combine(first, second)
   }
 }
 
+// A member's place is worked out again and not stored, which is sound since a Ranking has no
+// effects.
+fn Ranker.member_place<R, K: Ordered + Copy + Owned>(
+  self,
+  key: K,
+  item: R.Item,
+) -> Place<R.ItemRank, K> {
+  Place.new(@ranking.rank_item(item), key)
+}
+
+fn Ranker.member_entry<R, K: Ordered + Copy + Owned>(
+  self,
+  key: K,
+  item: R.Item,
+) -> Entry<R.ItemRank, K, R.Summary> {
+  Entry { place: @member_place(key, item), rows: 1, summary: @ranking.summarize(item) }
+}
+
+// Ranks a group by these members. With none it has no place, so its rank doesn't matter.
+fn Ranker.rank_of<R, K: Ordered + Copy + Owned>(self, members: Members<K, R>) -> Rank<R.GroupRank> {
+  if members.summary() is some(summary) { @ranking.rank_group(summary) } else { :last }
+}
+
+// The combiner of an outline, whose entries have no summaries.
 type NoSummary {}
 
 NoSummary is Combiner {
@@ -123,7 +149,8 @@ pub fn Groups.new(
   drops_lone_headers: Bool = false,
 ) -> Groups<K, G, R> {
   claim result.item_count() == 0 and not result.has_filter()
-  claim identical(result.rules.ranking, old ranking) and result.starts_expanded == starts_expanded
+  claim identical(result.settings.ranker.ranking, old ranking)
+  claim result.settings.starts_expanded == starts_expanded
   claim result.drops_lone_headers() == drops_lone_headers
 
   // A proof knows what a filter's test does from the functions that the program stores. With this
@@ -131,8 +158,7 @@ pub fn Groups.new(
   _ = matches_everything<R.Item>(_)
 
   Groups {
-    rules: Rules { ranking, drops_lone_headers },
-    starts_expanded,
+    settings: Settings { ranker: Ranker { ranking }, starts_expanded, drops_lone_headers },
     items: Map(),
     groups: Map(),
     outline: Tree.new(),
@@ -142,7 +168,7 @@ pub fn Groups.new(
 
 fn matches_everything<T>(_item: T) -> Bool { true }
 
-pub fn Groups.drops_lone_headers(self) -> Bool { @rules.drops_lone_headers }
+pub fn Groups.drops_lone_headers(self) -> Bool { @settings.drops_lone_headers }
 
 pub fn Groups.item_count(self) -> Size { @items.size }
 
@@ -197,7 +223,7 @@ pub fn Groups.set_filter(edit self, take is_match: fn(R.Item) -> Bool, scope: Fi
   claim @keeps_contents_of(old self) and @has_filter()
   claim identical(@filter?.is_match, some(old is_match)) and @filter?.scope == scope
 
-  @filter = Filter.new(is_match, scope, @items, @groups, @rules)
+  @filter = Filter.new(is_match, scope, @items, @groups, @settings)
 }
 
 pub fn Groups.clear_filter(edit self) {
@@ -282,10 +308,10 @@ pub fn Groups.key_at(self, row: Int) -> RowKey<K, G>? {
   proof members_have_one_row(self, group)
 
   // A header that's never dropped can be returned without looking its group up.
-  if offset == 0 and not @rules.drops_lone_headers { return :group(group) }
+  if offset == 0 and not @settings.drops_lone_headers { return :group(group) }
   found = @groups[group]
   members = @shown_members(group, found) else panic("a group that has rows is shown")
-  header_rows = Int(@rules.has_header(members.rows(), found.is_expanded))
+  header_rows = Int(@settings.has_header(members.rows(), found.is_expanded))
   if offset < header_rows { return :group(group) }
   (key, _) = members.key_at(offset - header_rows)
   proof entry_is_found(members, offset - header_rows)
@@ -344,7 +370,7 @@ fn Groups.has_header(self, group: G) -> Bool {
   found = @groups.get(group) else return false
   members = @shown_members(group, found) else return false
   proof members_have_one_row(self, group)
-  @rules.has_header(members.rows(), found.is_expanded)
+  @settings.has_header(members.rows(), found.is_expanded)
 }
 
 // Returns the row of a group's header, or of its one member if that's dropped, or none if the group
@@ -371,11 +397,11 @@ fn Groups.item_row(self, key: K) -> Size? {
   if @filter is some(filter) and filter.leaves_out(member.item) { return none }
   members = try @shown_members(member.group, group)
   first = @first_row(member.group) else panic("a group that's shown has a row")
-  header_rows = Int(@rules.has_header(members.rows(), group.is_expanded))
+  header_rows = Int(@settings.has_header(members.rows(), group.is_expanded))
   proof members_have_one_row(self, member.group)
   proof counts_are_small(self)
   proof filter_is_small(self)
-  first + header_rows + members.rows_before(member_place(key, member.item, @rules.ranking))
+  first + header_rows + members.rows_before(@settings.ranker.member_place(key, member.item))
 }
 
 // Adds an item to a group, in place of any item in any group that has the same key.
@@ -389,30 +415,30 @@ pub fn Groups.put(edit self, key: K, group: G, take item: R.Item) {
   proof counts_are_small(self)
   proof filter_is_ready(self, group)
   spec start = self
-  spec other_rows = @outline.rows() - (@groups.get(group)?.shown_rows(@rules) else 0)
+  spec other_rows = @outline.rows() - (@groups.get(group)?.shown_rows(@settings) else 0)
   edit target = @groups.get_or_insert(group, Group {
     members: Tree.new(),
-    is_expanded: @starts_expanded,
+    is_expanded: @settings.starts_expanded,
     rank: :last,
   })
 
   spec count = target.members.rows() + Int(not @items.has(key))
-  before = target.outline_entry(group, @rules)
-  shown_before = @filter?.outline_entry(group, target, @rules)
+  before = target.outline_entry(group, @settings)
+  shown_before = @filter?.outline_entry(group, target, @settings)
   if @items.get(key) is some(replaced) {
     proof key_is_found(target.members, key)
-    target.members.remove(member_place(key, replaced.item, @rules.ranking), @rules)
+    target.members.remove(@settings.ranker.member_place(key, replaced.item), @settings.ranker)
   }
 
-  target.members.insert(member_entry(key, item, @rules.ranking), @rules)
+  target.members.insert(@settings.ranker.member_entry(key, item), @settings.ranker)
   prove target.members.rows() == count  // The group has only grown if the item is new.
-  target.rank = rank_of(target.members, @rules.ranking)
-  reposition(edit @outline, before, target.outline_entry(group, @rules))
+  target.rank = @settings.ranker.rank_of(target.members)
+  reposition(edit @outline, before, target.outline_entry(group, @settings))
 
   // No other group's rows have changed.
-  prove @outline.rows() == other_rows + target.shown_rows(@rules)
+  prove @outline.rows() == other_rows + target.shown_rows(@settings)
   if edit @filter is some(filter) {
-    filter.put(key, item, group, target, shown_before, @items, @rules)
+    filter.put(key, item, group, target, shown_before, @items, @settings)
   }
 
   @items[key] = Member { group, item }
@@ -472,26 +498,26 @@ pub fn Groups.remove(edit self, key: K) -> R.Item? {
   Member { group, item } = take try @items.swap_remove(key)
   proof group_is_followed(old self, group)
   edit source = @groups.get(group) else panic("an item's group exists")
-  before = source.outline_entry(group, @rules)
-  shown_before = @filter?.outline_entry(group, source, @rules)
+  before = source.outline_entry(group, @settings)
+  shown_before = @filter?.outline_entry(group, source, @settings)
   proof key_is_found(source.members, key)
   spec count = source.members.rows() - 1
-  source.members.remove(member_place(key, item, @rules.ranking), @rules)
+  source.members.remove(@settings.ranker.member_place(key, item), @settings.ranker)
   prove source.members.rows() == count  // The group has shrunk by just this item.
-  source.rank = rank_of(source.members, @rules.ranking)
+  source.rank = @settings.ranker.rank_of(source.members)
   if edit @filter is some(filter) {
-    filter.remove(key, group, item, @rules)
-    proof index_has_matches(filter, group, @items, @rules)
+    filter.remove(key, group, item, @settings.ranker)
+    proof index_has_matches(filter, group, @items, @settings.ranker)
     prove filter.outline.rows() + filter.match_count + count < 1 << 40  // Far from overflowing.
-    filter.reposition(group, source, shown_before, @rules)
+    filter.reposition(group, source, shown_before, @settings)
     prove if count > 0 {
-      filter.outlines(group, source, @rules)
+      filter.outlines(group, source, @settings)
     } else {
-      filter.outlines(group, none, @rules)
+      filter.outlines(group, none, @settings)
     }
   }
 
-  after = source.outline_entry(group, @rules)
+  after = source.outline_entry(group, @settings)
   prove if after is none {
     every _, member in @items { member.group != group }
   }
@@ -512,51 +538,25 @@ pub fn Groups.set_expanded(edit self, group: G, is_expanded: Bool) -> Bool {
   proof filter_is_small(self)
   proof group_is_followed(self, group)
   edit target = @groups.get(group) else return false
-  before = target.outline_entry(group, @rules)
-  shown_before = @filter?.outline_entry(group, target, @rules)
+  before = target.outline_entry(group, @settings)
+  shown_before = @filter?.outline_entry(group, target, @settings)
   target.is_expanded = is_expanded
-  reposition(edit @outline, before, target.outline_entry(group, @rules))
-  if edit @filter is some(filter) { filter.reposition(group, target, shown_before, @rules) }
+  reposition(edit @outline, before, target.outline_entry(group, @settings))
+  if edit @filter is some(filter) { filter.reposition(group, target, shown_before, @settings) }
 
   proof edit_is_followed(old self, @filter, @items, @groups, group)
   true
-}
-
-// A member's place is worked out again and not stored, which is sound since a Ranking has no
-// effects.
-fn member_place<K: Ordered + Copy + Owned, R: Ranking>(
-  key: K,
-  item: R.Item,
-  ranking: R,
-) -> Place<R.ItemRank, K> {
-  Place.new(ranking.rank_item(item), key)
-}
-
-fn member_entry<K: Ordered + Copy + Owned, R: Ranking>(
-  key: K,
-  item: R.Item,
-  ranking: R,
-) -> Entry<R.ItemRank, K, R.Summary> {
-  Entry { place: member_place(key, item, ranking), rows: 1, summary: ranking.summarize(item) }
-}
-
-// Ranks a group by these members. With none it has no place, so its rank doesn't matter.
-fn rank_of<K: Ordered + Copy + Owned, R: Ranking>(
-  members: Members<K, R>,
-  ranking: R,
-) -> Rank<R.GroupRank> {
-  if members.summary() is some(summary) { ranking.rank_group(summary) } else { :last }
 }
 
 // Returns the entry that the outline should have for this group, which is none if it's empty.
 fn Group.outline_entry<K: Key + Ordered + Copy + Owned, R: Ranking, G: Ordered + Copy + Owned>(
   self,
   key: G,
-  rules: Rules<R>,
+  settings: Settings<R>,
 ) -> Entry<R.GroupRank, G, ()>? {
   proved require fits(1 + @members.rows())
 
-  group_entry(key, @rank, @members, @is_expanded, rules)
+  group_entry(key, @rank, @members, @is_expanded, settings)
 }
 
 // Returns an outline's entry for a group with these members, or none if there aren't any.
@@ -565,13 +565,13 @@ fn group_entry<K: Ordered + Copy + Owned, R: Ranking, G: Ordered + Copy + Owned>
   rank: Rank<R.GroupRank>,
   members: Members<K, R>,
   is_expanded: Bool,
-  rules: Rules<R>,
+  settings: Settings<R>,
 ) -> Entry<R.GroupRank, G, ()>? {
   proved require fits(1 + members.rows())
 
   if members.summary() is none { return none }
   place = Place.new(rank, key)
-  header_rows = Int(rules.has_header(members.rows(), is_expanded))
+  header_rows = Int(settings.has_header(members.rows(), is_expanded))
   Entry { place, rows: header_rows + (if is_expanded { members.rows() } else { 0 }), summary: () }
 }
 

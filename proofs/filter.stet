@@ -11,9 +11,9 @@ spec fn Filter.entry_for(
   self,
   key: K,
   item: R.Item,
-  rules: Rules<R>,
+  ranker: Ranker<R>,
 ) -> Entry<R.ItemRank, K, R.Summary>? {
-  if @is_match(item) { member_entry(key, item, rules.ranking) } else { none }
+  if @is_match(item) { ranker.member_entry(key, item) } else { none }
 }
 
 spec fn Filter.matching_entries(
@@ -25,25 +25,30 @@ spec fn Filter.matching_entries(
 }
 
 // The index's trees are in order, none is empty, and their entries are counted.
-spec fn Filter.has_sound_index(self, rules: Rules<R>) -> Bool {
+spec fn Filter.has_sound_index(self, ranker: Ranker<R>) -> Bool {
   opaque
 
   (every _, matching in @matches {
-    matching.members.is_valid(rules) and matching.members.rows() > 0
+    matching.members.is_valid(ranker) and matching.members.rows() > 0
   }) and @match_count == @matches.values().sum(matching => matching.members.rows())
 }
 
-spec fn Filter.is_sound(self, rules: Rules<R>) -> Bool {
-  @has_sound_index(rules) and @outline.is_valid(NoSummary {})
+spec fn Filter.is_sound(self, ranker: Ranker<R>) -> Bool {
+  @has_sound_index(ranker) and @outline.is_valid(NoSummary {})
 }
 
 // The index has a current entry for each matching item in the group, and no others.
-spec fn Filter.indexes(self, group: G, items: Map<K, Member<G, R.Item>>, rules: Rules<R>) -> Bool {
+spec fn Filter.indexes(
+  self,
+  group: G,
+  items: Map<K, Member<G, R.Item>>,
+  ranker: Ranker<R>,
+) -> Bool {
   opaque
 
   every key: K {
     if items.get(key) is some(member) and member.group == group {
-      identical(@entry(group, key), @entry_for(key, member.item, rules))
+      identical(@entry(group, key), @entry_for(key, member.item, ranker))
     } else {
       @entry(group, key) is none
     }
@@ -51,13 +56,13 @@ spec fn Filter.indexes(self, group: G, items: Map<K, Member<G, R.Item>>, rules: 
 }
 
 // The outline has a current entry for the group if it's shown, and otherwise none.
-spec fn Filter.outlines(self, key: G, group: Group<K, R>?, rules: Rules<R>) -> Bool {
+spec fn Filter.outlines(self, key: G, group: Group<K, R>?, settings: Settings<R>) -> Bool {
   opaque
 
   if group is some(found) and @shown_members(key, found) is some(members) {
     @outline.get(key) is some(entry)
-      and spans_group(entry, key, members, found.is_expanded, rules)
-      and identical(@matches[key].rank, rank_of(members, rules.ranking))
+      and spans_group(entry, key, members, found.is_expanded, settings)
+      and identical(@matches[key].rank, settings.ranker.rank_of(members))
   } else {
     @outline.get(key) is none and not @matches.has(key)
   }
@@ -68,9 +73,9 @@ spec fn Filter.follows_group(
   key: G,
   group: Group<K, R>?,
   items: Map<K, Member<G, R.Item>>,
-  rules: Rules<R>,
+  settings: Settings<R>,
 ) -> Bool {
-  @indexes(key, items, rules) and @outlines(key, group, rules)
+  @indexes(key, items, settings.ranker) and @outlines(key, group, settings)
 }
 
 // The index and the outline are up to date with every group.
@@ -78,11 +83,12 @@ spec fn Filter.follows(
   self,
   items: Map<K, Member<G, R.Item>>,
   groups: Map<G, Group<K, R>>,
-  rules: Rules<R>,
+  settings: Settings<R>,
 ) -> Bool {
   opaque
 
-  @is_sound(rules) and every key: G { @follows_group(key, groups.get(key), items, rules) }
+  @is_sound(settings.ranker)
+    and every key: G { @follows_group(key, groups.get(key), items, settings) }
 }
 
 // The index is as it was, but for one member of one group.
@@ -109,10 +115,10 @@ spec fn Filter.keeps_groups_of(self, before: Filter<K, G, R>, except: G) -> Bool
 spec fn are_grouped<K: Key + Ordered + Copy + Owned, G: Key + Ordered + Copy + Owned, R: Ranking>(
   items: Map<K, Member<G, R.Item>>,
   groups: Map<G, Group<K, R>>,
-  rules: Rules<R>,
+  ranker: Ranker<R>,
 ) -> Bool {
   (every _, member in items { groups.has(member.group) })
-    and (every key, group in groups { group.lists(key, items, rules) and group.is_ranked(rules) })
+    and (every key, group in groups { group.lists(key, items, ranker) and group.is_ranked(ranker) })
     and groups.values().sum(group => group.members.rows()) == items.size
 }
 
@@ -165,8 +171,8 @@ proof fn group_is_followed<K: Key + Ordered + Copy + Owned, G: Key + Ordered + C
   key: G,
 ) {
   claim if all.filter is some(filter) {
-    filter.is_sound(all.rules)
-      and filter.follows_group(key, all.groups.get(key), all.items, all.rules)
+    filter.is_sound(all.settings.ranker)
+      and filter.follows_group(key, all.groups.get(key), all.items, all.settings)
   }
 
   claim if all.filter is some(filter) and filter.matches.get(key) is some(matching) {
@@ -174,7 +180,7 @@ proof fn group_is_followed<K: Key + Ordered + Copy + Owned, G: Key + Ordered + C
   }
 
   if all.filter is some(filter) {
-    prove filter.follows_group(key, all.groups.get(key), all.items, all.rules)
+    prove filter.follows_group(key, all.groups.get(key), all.items, all.settings)
     if filter.matches.get(key) is some(matching) and all.groups.get(key) is some(group) {
       rows_are_within(matching.members, group.members)
     }
@@ -185,7 +191,7 @@ proof fn filter_is_small<K: Key + Ordered + Copy + Owned, G: Key + Ordered + Cop
   all: Groups<K, G, R>,
 ) {
   claim if all.filter is some(filter) {
-    filter.is_sound(all.rules)
+    filter.is_sound(all.settings.ranker)
       and filter.match_count <= all.items.size
       and filter.outline.rows() <= all.outline.rows()
   }
@@ -224,8 +230,8 @@ proof fn edit_is_followed<K: Key + Ordered + Copy + Owned, G: Key + Ordered + Co
   require if after is some(filter) {
     before.filter is some(earlier)
       and filter.keeps_groups_of(earlier, except: group)
-      and filter.is_sound(before.rules)
-      and filter.follows_group(group, groups.get(group), items, before.rules)
+      and filter.is_sound(before.settings.ranker)
+      and filter.follows_group(group, groups.get(group), items, before.settings)
   }
 
   require every key: G {
@@ -238,11 +244,11 @@ proof fn edit_is_followed<K: Key + Ordered + Copy + Owned, G: Key + Ordered + Co
         and (before.group_of(key) else group) == group)
   }
 
-  claim if after is some(filter) { filter.follows(items, groups, before.rules) }
+  claim if after is some(filter) { filter.follows(items, groups, before.settings) }
 
   if after is some(filter) {
     prove every key: G {
-      filter.follows_group(key, groups.get(key), items, before.rules)
+      filter.follows_group(key, groups.get(key), items, before.settings)
     } by {
       group_is_followed(before, key)
     }
@@ -250,10 +256,15 @@ proof fn edit_is_followed<K: Key + Ordered + Copy + Owned, G: Key + Ordered + Co
 }
 
 // These two are opaque, which keeps their details out of the long proof of `Groups.put`.
-spec fn Filter.is_ready(self, group: G, items: Map<K, Member<G, R.Item>>, rules: Rules<R>) -> Bool {
+spec fn Filter.is_ready(
+  self,
+  group: G,
+  items: Map<K, Member<G, R.Item>>,
+  ranker: Ranker<R>,
+) -> Bool {
   opaque
 
-  @is_sound(rules) and @indexes(group, items, rules) and @match_count + @outline.rows() < 1 << 40
+  @is_sound(ranker) and @indexes(group, items, ranker) and @match_count + @outline.rows() < 1 << 40
 }
 
 spec fn Filter.is_put_of(
@@ -263,15 +274,15 @@ spec fn Filter.is_put_of(
   item: R.Item,
   group_key: G,
   group: Group<K, R>,
-  rules: Rules<R>,
+  settings: Settings<R>,
 ) -> Bool {
   opaque
 
-  @is_sound(rules)
+  @is_sound(settings.ranker)
     and @keeps_groups_of(before, except: group_key)
     and @keeps_index_of(before, group_key, except: key)
-    and identical(@entry(group_key, key), @entry_for(key, item, rules))
-    and @outlines(group_key, group, rules)
+    and identical(@entry(group_key, key), @entry_for(key, item, settings.ranker))
+    and @outlines(group_key, group, settings)
 }
 
 proof fn filter_is_ready<K: Key + Ordered + Copy + Owned, G: Key + Ordered + Copy + Owned, R: Ranking>(
@@ -279,8 +290,8 @@ proof fn filter_is_ready<K: Key + Ordered + Copy + Owned, G: Key + Ordered + Cop
   group: G,
 ) {
   claim if all.filter is some(filter) {
-    filter.is_ready(group, all.items, all.rules)
-      and filter.outlines(group, all.groups.get(group), all.rules)
+    filter.is_ready(group, all.items, all.settings.ranker)
+      and filter.outlines(group, all.groups.get(group), all.settings)
       and (filter.matches.get(group)?.members.rows() else 0) <= all.items.size
   }
 
@@ -309,13 +320,13 @@ proof fn put_is_followed<K: Key + Ordered + Copy + Owned, G: Key + Ordered + Cop
 
   require if after is some(filter) {
     before.filter is some(earlier)
-      and filter.is_put_of(earlier, key, items[key].item, group, groups[group], before.rules)
+      and filter.is_put_of(earlier, key, items[key].item, group, groups[group], before.settings)
   }
 
-  claim if after is some(filter) { filter.follows(items, groups, before.rules) }
+  claim if after is some(filter) { filter.follows(items, groups, before.settings) }
 
   group_is_followed(before, group)
-  prove if after is some(filter) { filter.indexes(group, items, before.rules) }
+  prove if after is some(filter) { filter.indexes(group, items, before.settings.ranker) }
   edit_is_followed(before, after, items, groups, group)
 }
 
@@ -324,9 +335,9 @@ proof fn index_has_matches<K: Key + Ordered + Copy + Owned, G: Key + Ordered + C
   filter: Filter<K, G, R>,
   group: G,
   items: Map<K, Member<G, R.Item>>,
-  rules: Rules<R>,
+  ranker: Ranker<R>,
 ) {
-  require filter.has_sound_index(rules), filter.indexes(group, items, rules)
+  require filter.has_sound_index(ranker), filter.indexes(group, items, ranker)
 
   claim filter.matches.has(group)
     == any _, member in items { member.group == group and filter.is_match(member.item) }
@@ -341,14 +352,14 @@ proof fn matches_are_indexed<K: Key + Ordered + Copy + Owned, G: Key + Ordered +
   key: G,
   group: Group<K, R>,
   items: Map<K, Member<G, R.Item>>,
-  rules: Rules<R>,
+  ranker: Ranker<R>,
 ) {
   spec matching = filter.matches[key].members
 
-  require filter.matches.has(key), matching.is_sound(rules), group.lists(key, items, rules)
+  require filter.matches.has(key), matching.is_sound(ranker), group.lists(key, items, ranker)
   require identical(matching.entries(), filter.matching_entries(group.members.entries(), items))
 
-  claim matching.is_sorted() and filter.indexes(key, items, rules)
+  claim matching.is_sorted() and filter.indexes(key, items, ranker)
   claim matching.rows() == matching.entries().size and matching.rows() <= group.members.rows()
 
   tree.kept_entries_are_found(
@@ -370,11 +381,11 @@ proof fn shown_group_is_sound<K: Key + Ordered + Copy + Owned, G: Key + Ordered 
   claim all.shown_outline().is_valid(NoSummary {})
   claim (all.shown(key) is not none) == all.has_match(key)
   claim if all.shown(key) is some(members) {
-    members.is_valid(all.rules)
+    members.is_valid(all.settings.ranker)
       and members.rows() <= all.items.size
       and all.shown_outline().get(key) is some(entry)
-      and spans_group(entry, key, members, all.groups[key].is_expanded, all.rules)
-      and identical(all.placing_rank(key), some(rank_of(members, all.rules.ranking)))
+      and spans_group(entry, key, members, all.groups[key].is_expanded, all.settings)
+      and identical(all.placing_rank(key), some(all.settings.ranker.rank_of(members)))
   } else {
     all.shown_outline().get(key) is none and all.placing_rank(key) is none
   }
@@ -384,7 +395,7 @@ proof fn shown_group_is_sound<K: Key + Ordered + Copy + Owned, G: Key + Ordered 
       if all.group_of(item) == key and all.is_kept(item) {
         identical(
           members.get(item),
-          some(member_entry(item, all.items[item].item, all.rules.ranking)),
+          some(all.settings.ranker.member_entry(item, all.items[item].item)),
         )
       } else {
         members.get(item) is none
@@ -395,7 +406,9 @@ proof fn shown_group_is_sound<K: Key + Ordered + Copy + Owned, G: Key + Ordered 
   counts_are_small(all)
   group_has_member(all, key)
   group_is_followed(all, key)
-  if all.filter is some(filter) { index_has_matches(filter, key, all.items, all.rules) }
+  if all.filter is some(filter) {
+    index_has_matches(filter, key, all.items, all.settings.ranker)
+  }
 }
 
 proof fn item_is_found<K: Key + Ordered + Copy + Owned, G: Key + Ordered + Copy + Owned, R: Ranking>(
@@ -405,7 +418,7 @@ proof fn item_is_found<K: Key + Ordered + Copy + Owned, G: Key + Ordered + Copy 
   claim if all.group_of(key) is some(group) and all.shown(group) is some(members) {
     if all.is_kept(key) {
       members.index_of(key)
-        == members.position(member_place(key, all.items[key].item, all.rules.ranking))
+        == members.position(all.settings.ranker.member_place(key, all.items[key].item))
     } else {
       members.index_of(key) is none
     }

@@ -6,19 +6,19 @@ spec fn Group.lists<K, R, G: Key + Owned>(
   self,
   group: G,
   items: Map<K, Member<G, R.Item>>,
-  rules: Rules<R>,
+  ranker: Ranker<R>,
 ) -> Bool {
-  @members.is_valid(rules) and every key: K {
+  @members.is_valid(ranker) and every key: K {
     if items.get(key) is some(member) and member.group == group {
-      identical(@members.get(key), some(member_entry(key, member.item, rules.ranking)))
+      identical(@members.get(key), some(ranker.member_entry(key, member.item)))
     } else {
       @members.get(key) is none
     }
   }
 }
 
-spec fn Group.is_ranked(self, rules: Rules<R>) -> Bool {
-  identical(@rank, rank_of(@members, rules.ranking))
+spec fn Group.is_ranked(self, ranker: Ranker<R>) -> Bool {
+  identical(@rank, ranker.rank_of(@members))
 }
 
 // The entry has the place that these members' summary gives a group, and spans its rows.
@@ -27,19 +27,19 @@ spec fn spans_group<K: Ordered + Copy + Owned, R: Ranking, G: Ordered + Copy + O
   key: G,
   members: Members<K, R>,
   is_expanded: Bool,
-  rules: Rules<R>,
+  settings: Settings<R>,
 ) -> Bool {
   members.summary() is some(summary)
-    and entry.place == Place.new(rules.ranking.rank_group(summary), key)
-    and entry.rows == rows_for(members.rows(), is_expanded, rules.drops_lone_headers)
+    and entry.place == Place.new(settings.ranker.ranking.rank_group(summary), key)
+    and entry.rows == rows_for(members.rows(), is_expanded, settings.drops_lone_headers)
 }
 
 spec fn rows_for(member_count: Int, is_expanded: Bool, drops_lone_headers: Bool) -> Int {
   if not is_expanded or (drops_lone_headers and member_count == 1) { 1 } else { 1 + member_count }
 }
 
-spec fn Group.shown_rows(self, rules: Rules<R>) -> Int {
-  rows_for(@members.rows(), @is_expanded, rules.drops_lone_headers)
+spec fn Group.shown_rows(self, settings: Settings<R>) -> Int {
+  rows_for(@members.rows(), @is_expanded, settings.drops_lone_headers)
 }
 
 // Every item but `except` is as it was, and in the same group.
@@ -53,37 +53,38 @@ pub spec fn Groups.keeps_items_of(self, before: Groups<K, G, R>, except: K?) -> 
 // Every group but `except` is expanded or collapsed as it was, or as a new group starts.
 pub spec fn Groups.keeps_expansion_of(self, before: Groups<K, G, R>, except: G?) -> Bool {
   every key, group in @groups {
-    key == except or group.is_expanded == (before.is_expanded(key) else before.starts_expanded)
+    key == except
+      or group.is_expanded == (before.is_expanded(key) else before.settings.starts_expanded)
   }
 }
 
 pub spec fn Groups.group_rank(self, group: G) -> Rank<R.GroupRank>? {
-  @rules.ranking.rank_group(try @summary(group))
+  @settings.ranker.ranking.rank_group(try @summary(group))
 }
 
 pub spec fn Groups.item_rank(self, key: K) -> Rank<R.ItemRank>? {
-  @rules.ranking.rank_item(try @get(key))
+  @settings.ranker.ranking.rank_item(try @get(key))
 }
 
 pub spec fn Groups.is_group_before(self, first: G, second: G) -> Bool {
   @summary(first) is some(a)
     and @summary(second) is some(b)
-    and Place.new(@rules.ranking.rank_group(a), first)
-      .is_before(Place.new(@rules.ranking.rank_group(b), second))
+    and Place.new(@settings.ranker.ranking.rank_group(a), first)
+      .is_before(Place.new(@settings.ranker.ranking.rank_group(b), second))
 }
 
 pub spec fn Groups.is_placed_before(self, first: G, second: G) -> Bool {
   @placing_summary(first) is some(a)
     and @placing_summary(second) is some(b)
-    and Place.new(@rules.ranking.rank_group(a), first)
-      .is_before(Place.new(@rules.ranking.rank_group(b), second))
+    and Place.new(@settings.ranker.ranking.rank_group(a), first)
+      .is_before(Place.new(@settings.ranker.ranking.rank_group(b), second))
 }
 
 pub spec fn Groups.is_item_before(self, first: K, second: K) -> Bool {
   @get(first) is some(a)
     and @get(second) is some(b)
-    and Place.new(@rules.ranking.rank_item(a), first)
-      .is_before(Place.new(@rules.ranking.rank_item(b), second))
+    and Place.new(@settings.ranker.ranking.rank_item(a), first)
+      .is_before(Place.new(@settings.ranker.ranking.rank_item(b), second))
 }
 
 // The filter's test and scope are as they were, or there's still no filter.
@@ -93,8 +94,7 @@ pub spec fn Groups.keeps_filter_of(self, before: Groups<K, G, R>) -> Bool {
 
 // Nothing differs but the filter.
 pub spec fn Groups.keeps_contents_of(self, before: Groups<K, G, R>) -> Bool {
-  identical(@rules, before.rules)
-    and @starts_expanded == before.starts_expanded
+  identical(@settings, before.settings)
     and identical(@items, before.items)
     and identical(@groups, before.groups)
     and identical(@outline, before.outline)
@@ -232,7 +232,7 @@ pub proof fn trees_are_shallow<K: Key + Ordered + Copy + Owned, G: Key + Ordered
   prove every _, group in all.groups {
     group.members.is_shallow() and group.members.levels() < 70
   } by {
-    tree.sound_tree_is_shallow(group.members, all.rules)
+    tree.sound_tree_is_shallow(group.members, all.settings.ranker)
   }
 
   if all.filter is some(filter) {
@@ -242,7 +242,7 @@ pub proof fn trees_are_shallow<K: Key + Ordered + Copy + Owned, G: Key + Ordered
       matching.members.is_shallow() and matching.members.levels() < 70
     } by {
       group_is_followed(all, key)
-      tree.sound_tree_is_shallow(matching.members, all.rules)
+      tree.sound_tree_is_shallow(matching.members, all.settings.ranker)
     }
   }
 }
@@ -252,12 +252,12 @@ pub proof fn summary_is_current<K: Key + Ordered + Copy + Owned, G: Key + Ordere
   all: Groups<K, G, R>,
   group: G,
 ) {
-  require tree.is_associative(all.rules)
+  require tree.is_associative(all.settings.ranker)
   claim identical(all.summary(group), all.combined(all.summaries_of(all.member_keys(group))))
 
   if all.groups.get(group) is some(found) {
     keys_are_listed(found.members)
-    tree.summary_is_of_entries(found.members, all.rules)
+    tree.summary_is_of_entries(found.members, all.settings.ranker)
     prove identical(
       all.summaries_of(all.member_keys(group)),
       found.members.entries().map(entry => entry.summary),
@@ -270,14 +270,14 @@ pub proof fn placing_summary_is_current<K: Key + Ordered + Copy + Owned, G: Key 
   all: Groups<K, G, R>,
   group: G,
 ) {
-  require tree.is_associative(all.rules)
+  require tree.is_associative(all.settings.ranker)
   claim (every key in all.shown_keys(group) { all.get(key) is not none })
     and identical(all.placing_summary(group), all.combined(all.summaries_of(all.shown_keys(group))))
 
   shown_group_is_sound(all, group)
   if all.shown(group) is some(members) {
     keys_are_listed(members)
-    tree.summary_is_of_entries(members, all.rules)
+    tree.summary_is_of_entries(members, all.settings.ranker)
     prove identical(
       all.summaries_of(all.shown_keys(group)),
       members.entries().map(entry => entry.summary),
@@ -346,20 +346,20 @@ pub proof fn shown_keys_are_in_order<K: Key + Ordered + Copy + Owned, G: Key + O
   if all.shown(group) is some(members) { keys_are_listed(members) }
 }
 
-// Combines summaries from first to last. It asks the Ranking itself, and not the `Rules` that the
+// Combines summaries from first to last. It asks the Ranking itself, and not the `Ranker` that the
 // trees go through, so that a mistake in those would show.
 pub spec fn Groups.combined(self, summaries: [R.Summary]) -> R.Summary? {
-  claim identical(result, tree.combined(summaries, @rules))
+  claim identical(result, tree.combined(summaries, @settings.ranker))
 
   last = try summaries.last()
   earlier = @combined(summaries[..summaries.size - 1]) else return last
-  @rules.ranking.combine(earlier, last)
+  @settings.ranker.ranking.combine(earlier, last)
 }
 
 pub spec fn Groups.summaries_of(self, keys: [K]) -> [R.Summary] {
   require every key in keys { @items.has(key) }
 
-  keys.map(key => @rules.ranking.summarize(@items[key].item))
+  keys.map(key => @settings.ranker.ranking.summarize(@items[key].item))
 }
 
 proof fn members_have_one_row<K: Key + Ordered + Copy + Owned, G: Key + Ordered + Copy + Owned, R: Ranking>(
