@@ -162,14 +162,14 @@ fn Filter.reposition(
 ) {
   proved require @outline.is_valid(NoSummary {}) and @outline.get(key) == before
   proved require group.is_ranked(settings.ranker)
-  proved require fits(@outline.rows() + 1 + (@shown_members(key, group)?.rows() else 0))
+  proved require fits(@outline.rows() + 1 + (@kept_members(key, group)?.rows() else 0))
 
   claim @outline.is_valid(NoSummary {}) and @keeps_groups_of(old self, except: key)
   claim identical(@matches.get(key)?.members, (old self).matches.get(key)?.members)
-  claim if (@shown_members(key, group)?.rows() else 1) > 0 { @outlines(key, group, settings) }
+  claim if (@kept_members(key, group)?.rows() else 1) > 0 { @outlines(key, group, settings) }
   claim if not @matches.has(key) { @outlines(key, none, settings) }
   claim every other: Ranker<R> { @has_sound_index(other) == (old self).has_sound_index(other) }
-  claim @outline.rows() <= old @outline.rows() + 1 + (@shown_members(key, group)?.rows() else 0)
+  claim @outline.rows() <= old @outline.rows() + 1 + (@kept_members(key, group)?.rows() else 0)
 
   if edit @matches.get(key) is some(matching) {
     matching.rank = match @scope {
@@ -181,14 +181,14 @@ fn Filter.reposition(
   reposition(edit @outline, before, @outline_entry(key, group, settings))
 }
 
-// Returns the members that place a group, and that it shows if it's expanded, or none if it's
-// hidden. Neither scope copies any, so a huge group appears or disappears as quickly as a small
-// one.
-fn Filter.shown_members(self, key: G, group: Group<K, R>) -> read Members<K, R>? {
-  (try @matches.get(key)).shown_members(group, @scope)
+// Returns the members that the filter keeps of a group, or none if it hides the group.
+fn Filter.kept_members(self, key: G, group: Group<K, R>) -> read Members<K, R>? {
+  (try @matches.get(key)).in_scope(group, @scope)
 }
 
-fn Matches.shown_members(self, group: Group<K, R>, scope: FilterScope) -> read Members<K, R> {
+// Returns these matching members, or all of their group's, as the scope says. Neither scope copies
+// any, so a huge group appears or disappears as quickly as a small one.
+fn Matches.in_scope(self, group: Group<K, R>, scope: FilterScope) -> read Members<K, R> {
   match scope {
     :matching_members => @members
     :whole_groups => group.members
@@ -201,19 +201,13 @@ fn Filter.outline_entry(
   group: Group<K, R>,
   settings: Settings<R>,
 ) -> Entry<R.GroupRank, G, ()>? {
-  proved require fits(1 + (@shown_members(key, group)?.rows() else 0))
+  proved require fits(1 + (@kept_members(key, group)?.rows() else 0))
   claim if @outlines(key, group, settings) or @outlines(key, none, settings) {
     result == @outline.get(key)
   }
 
   matching = try @matches.get(key)
-  group_entry(
-    key,
-    matching.rank,
-    matching.shown_members(group, @scope),
-    group.is_expanded,
-    settings,
-  )
+  group_entry(key, matching.rank, matching.in_scope(group, @scope), group.is_expanded, settings)
 }
 
 // Says whether a shown group leaves this member out.

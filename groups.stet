@@ -95,10 +95,10 @@ type Outline<G: Ordered + Copy + Owned, R: Ranking> = Tree<R.GroupRank, G, NoSum
 // What a collection was made with. `Groups.new` says what the two choices mean.
 type Settings<R: Ranking> { ranker: Ranker<R>, starts_expanded: Bool, drops_lone_headers: Bool }
 
-// Says whether a group that's shown has a header. A collapsed one always does, since that's all
-// that's left of it.
-fn Settings.has_header(self, member_count: Size, is_expanded: Bool) -> Bool {
-  not (@drops_lone_headers and is_expanded and member_count == 1)
+// Counts the rows that a shown group's header takes, which is 0 if it's dropped and otherwise 1. A
+// collapsed group always keeps its header, since that's all that's left of it.
+fn Settings.header_rows(self, member_count: Size, is_expanded: Bool) -> Size {
+  if @drops_lone_headers and is_expanded and member_count == 1 { 0 } else { 1 }
 }
 
 // The caller's Ranking, in the form that the trees of members need. A tree takes a Combiner, and a
@@ -278,7 +278,20 @@ fn Groups.shown_outline(self) -> read Outline<G, R> {
 // Returns the members that place a group, and that it shows if it's expanded, or none if it's
 // hidden.
 fn Groups.shown_members(self, key: G, group: Group<K, R>) -> read Members<K, R>? {
-  if @filter is some(filter) { filter.shown_members(key, group) } else { group.members }
+  if @filter is some(filter) { filter.kept_members(key, group) } else { group.members }
+}
+
+// What a shown group's rows are made of: its header's row, if it has one, and then a row for each
+// of these members, if it's expanded.
+type Layout<K: Ordered + Copy + Owned, R: Ranking> {
+  header_rows: Size,
+  members: read Members<K, R>,
+}
+
+// Returns none if the group is hidden.
+fn Groups.layout(self, key: G, group: Group<K, R>) -> Layout<K, R>? {
+  members = try @shown_members(key, group)
+  Layout { header_rows: @settings.header_rows(members.rows(), group.is_expanded), members }
 }
 
 // Returns the rank of a group's placing summary, or none if the group isn't shown.
@@ -309,9 +322,8 @@ pub fn Groups.key_at(self, row: Int) -> RowKey<K, G>? {
 
   // A header that's never dropped can be returned without looking its group up.
   if offset == 0 and not @settings.drops_lone_headers { return :group(group) }
-  found = @groups[group]
-  members = @shown_members(group, found) else panic("a group that has rows is shown")
-  header_rows = Int(@settings.has_header(members.rows(), found.is_expanded))
+  Layout { header_rows, members } =
+    @layout(group, @groups[group]) else panic("a group that has rows is shown")
   if offset < header_rows { return :group(group) }
   (key, _) = members.key_at(offset - header_rows)
   proof entry_is_found(members, offset - header_rows)
@@ -341,7 +353,7 @@ pub fn Groups.row_of(self, key: RowKey<K, G>) -> Size? {
   claim if result is some(row) { @view().get(row) == key } by { expected_row_has_key(self, key) }
 
   match key {
-    :group(group) => if @has_header(group) { @first_row(group) } else { none }
+    :group(group) => @header_row(group)
     :item(item) => @item_row(item)
   }
 }
@@ -363,14 +375,14 @@ pub fn Groups.nearest_row(self, key: RowKey<K, G>) -> Size? {
   }
 }
 
-fn Groups.has_header(self, group: G) -> Bool {
-  claim result == @is_visible(:group(group))
+fn Groups.header_row(self, group: G) -> Size? {
+  claim result == @expected_row(:group(group))
+  claim (result is not none) == @is_visible(:group(group))
 
   proof shown_group_is_sound(self, group)
-  found = @groups.get(group) else return false
-  members = @shown_members(group, found) else return false
+  layout = try @layout(group, try @groups.get(group))
   proof members_have_one_row(self, group)
-  @settings.has_header(members.rows(), found.is_expanded)
+  if layout.header_rows == 0 { none } else { @first_row(group) }
 }
 
 // Returns the row of a group's header, or of its one member if that's dropped, or none if the group
@@ -395,9 +407,8 @@ fn Groups.item_row(self, key: K) -> Size? {
   proof shown_group_is_sound(self, member.group)
   proof item_is_found(self, key)
   if @filter is some(filter) and filter.leaves_out(member.item) { return none }
-  members = try @shown_members(member.group, group)
+  Layout { header_rows, members } = try @layout(member.group, group)
   first = @first_row(member.group) else panic("a group that's shown has a row")
-  header_rows = Int(@settings.has_header(members.rows(), group.is_expanded))
   proof members_have_one_row(self, member.group)
   proof counts_are_small(self)
   proof filter_is_small(self)
@@ -571,7 +582,7 @@ fn group_entry<K: Ordered + Copy + Owned, R: Ranking, G: Ordered + Copy + Owned>
 
   if members.summary() is none { return none }
   place = Place.new(rank, key)
-  header_rows = Int(settings.has_header(members.rows(), is_expanded))
+  header_rows = settings.header_rows(members.rows(), is_expanded)
   Entry { place, rows: header_rows + (if is_expanded { members.rows() } else { 0 }), summary: () }
 }
 

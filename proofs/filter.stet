@@ -59,7 +59,7 @@ spec fn Filter.indexes(
 spec fn Filter.outlines(self, key: G, group: Group<K, R>?, settings: Settings<R>) -> Bool {
   opaque
 
-  if group is some(found) and @shown_members(key, found) is some(members) {
+  if group is some(found) and @kept_members(key, found) is some(members) {
     @outline.get(key) is some(entry)
       and spans_group(entry, key, members, found.is_expanded, settings)
       and identical(@matches[key].rank, settings.ranker.rank_of(members))
