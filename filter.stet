@@ -17,7 +17,7 @@ type Filter<K: Key + Ordered + Copy + Owned, G: Key + Ordered + Copy + Owned, R:
 type Matches<K: Key + Ordered + Copy + Owned, R: Ranking> {
   // The group's members that match.
   members: Members<K, R>,
-  // The rank of its placing summary, which `Filter.reposition` sets.
+  // The rank of its placing summary, which `Filter.refresh_rank` sets.
   rank: Rank<R.GroupRank> = :last,
 }
 
@@ -94,34 +94,11 @@ fn Filter.add_group(
   @matches[key] = Matches { members: Tree.of_sorted(entries, settings.ranker) }
   proof matches_are_indexed(self, key, group, items, settings.ranker)
   @match_count += entries.size
-  @reposition(key, group, none, settings)
+  @refresh_rank(key, group, settings.ranker)
+  @update_outline(key, group, none, settings)
 }
 
-// Follows the putting of an item in a group, whose entry was `before`. The group has the item
-// already, but `items` still has any that it replaces.
-fn Filter.put(
-  edit self,
-  key: K,
-  item: R.Item,
-  group_key: G,
-  group: Group<K, R>,
-  before: Entry<R.GroupRank, G, ()>?,
-  items: Map<K, Member<G, R.Item>>,
-  settings: Settings<R>,
-) {
-  proved require @is_ready(group_key, items, settings.ranker) and @outline.get(group_key) == before
-  proved require (items.get(key)?.group else group_key) == group_key
-  proved require 0 < group.members.rows() <= items.size + 1 and group.is_ranked(settings.ranker)
-
-  claim @is_put_of(old self, key, item, group_key, group, settings)
-  claim identical(@is_match, old @is_match) and @scope == old @scope
-
-  if items.get(key) is some(replaced) { @remove(key, group_key, replaced.item, settings.ranker) }
-  @add(key, group_key, item, settings.ranker)
-  @reposition(group_key, group, before, settings)
-}
-
-// Indexes an item if it matches. Its group then has to be repositioned.
+// Indexes an item if it matches.
 fn Filter.add(edit self, key: K, group: G, item: R.Item, ranker: Ranker<R>) {
   proved require @has_sound_index(ranker) and @entry(group, key) is none and fits(@match_count + 1)
 
@@ -152,8 +129,23 @@ fn Filter.remove(edit self, key: K, group: G, item: R.Item, ranker: Ranker<R>) {
   @match_count -= 1
 }
 
-// Brings the outline and the placing rank up to date with a group, whose entry was `before`.
-fn Filter.reposition(
+// Ranks a group's placing summary again, after its members have changed.
+fn Filter.refresh_rank(edit self, key: G, group: Group<K, R>, ranker: Ranker<R>) {
+  proved require group.is_ranked(ranker)
+
+  claim @ranks(key, group, ranker) and @keeps_groups_of(old self, except: key)
+  claim identical(@matches.get(key)?.members, (old self).matches.get(key)?.members)
+  claim every other: Ranker<R> { @has_sound_index(other) == (old self).has_sound_index(other) }
+
+  edit matching = @matches.get(key) else return
+  matching.rank = match @scope {
+    :matching_members => ranker.rank_of(matching.members)
+    :whole_groups => group.rank
+  }
+}
+
+// Brings the outline up to date with a group, whose entry was `before`.
+fn Filter.update_outline(
   edit self,
   key: G,
   group: Group<K, R>,
@@ -161,24 +153,16 @@ fn Filter.reposition(
   settings: Settings<R>,
 ) {
   proved require @outline.is_valid(NoSummary {}) and @outline.get(key) == before
-  proved require group.is_ranked(settings.ranker)
+  proved require @ranks(key, group, settings.ranker)
   proved require fits(@outline.rows() + 1 + (@kept_members(key, group)?.rows() else 0))
 
   claim @outline.is_valid(NoSummary {}) and @keeps_groups_of(old self, except: key)
-  claim identical(@matches.get(key)?.members, (old self).matches.get(key)?.members)
   claim if (@kept_members(key, group)?.rows() else 1) > 0 { @outlines(key, group, settings) }
   claim if not @matches.has(key) { @outlines(key, none, settings) }
   claim every other: Ranker<R> { @has_sound_index(other) == (old self).has_sound_index(other) }
   claim @outline.rows() <= old @outline.rows() + 1 + (@kept_members(key, group)?.rows() else 0)
 
-  if edit @matches.get(key) is some(matching) {
-    matching.rank = match @scope {
-      :matching_members => settings.ranker.rank_of(matching.members)
-      :whole_groups => group.rank
-    }
-  }
-
-  reposition(edit @outline, before, @outline_entry(key, group, settings))
+  replace_entry(edit @outline, before, @outline_entry(key, group, settings))
 }
 
 // Returns the members that the filter keeps of a group, or none if it hides the group.

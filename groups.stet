@@ -8,7 +8,7 @@ import ./tree {
   Combiner, Entry, Tree, entry_is_found, fits, key_is_found, keys_are_listed, place_is_found,
 }
 
-part filter, proofs/filter, proofs/groups
+part edits, filter, proofs/filter, proofs/groups
 
 // What a group or an item is sorted by: `:ascending(value)`, `:descending(value)` or `:last`.
 pub type Rank<T> = order.Rank<T>
@@ -424,9 +424,11 @@ pub fn Groups.put(edit self, key: K, group: G, take item: R.Item) {
   if @group_of(key) is some(current) and current != group { _ = @remove(key) }
 
   proof counts_are_small(self)
-  proof filter_is_ready(self, group)
+  proof filter_is_small(self)
+  proof group_is_followed(self, group)
   spec start = self
   spec other_rows = @outline.rows() - (@groups.get(group)?.shown_rows(@settings) else 0)
+  member = Member { group, item }
   edit target = @groups.get_or_insert(group, Group {
     members: Tree.new(),
     is_expanded: @settings.starts_expanded,
@@ -434,26 +436,20 @@ pub fn Groups.put(edit self, key: K, group: G, take item: R.Item) {
   })
 
   spec count = target.members.rows() + Int(not @items.has(key))
-  before = target.outline_entry(group, @settings)
-  shown_before = @filter?.outline_entry(group, target, @settings)
+  before = target.outline_entries(group, @filter, @settings)
   if @items.get(key) is some(replaced) {
-    proof key_is_found(target.members, key)
-    target.members.remove(@settings.ranker.member_place(key, replaced.item), @settings.ranker)
+    target.remove_member(key, replaced, edit @filter, @settings.ranker)
   }
 
-  target.members.insert(@settings.ranker.member_entry(key, item), @settings.ranker)
+  target.add_member(key, member, edit @filter, @settings.ranker)
   prove target.members.rows() == count  // The group has only grown if the item is new.
-  target.rank = @settings.ranker.rank_of(target.members)
-  reposition(edit @outline, before, target.outline_entry(group, @settings))
+  target.refresh_ranks(group, edit @filter, @settings.ranker)
+  target.reposition(group, before, edit @outline, edit @filter, @settings)
 
   // No other group's rows have changed.
   prove @outline.rows() == other_rows + target.shown_rows(@settings)
-  if edit @filter is some(filter) {
-    filter.put(key, item, group, target, shown_before, @items, @settings)
-  }
-
-  @items[key] = Member { group, item }
-  proof put_is_followed(start, @filter, @items, @groups, key)
+  @items[key] = member
+  proof edit_is_followed(start, @filter, @items, @groups, group)
 }
 
 // Edits an item, or returns false if there's no such item. `change` is given a copy, so if it fails
@@ -506,37 +502,18 @@ pub fn Groups.remove(edit self, key: K) -> R.Item? {
 
   proof counts_are_small(self)
   proof filter_is_small(self)
-  Member { group, item } = take try @items.swap_remove(key)
-  proof group_is_followed(old self, group)
-  edit source = @groups.get(group) else panic("an item's group exists")
-  before = source.outline_entry(group, @settings)
-  shown_before = @filter?.outline_entry(group, source, @settings)
-  proof key_is_found(source.members, key)
-  spec count = source.members.rows() - 1
-  source.members.remove(@settings.ranker.member_place(key, item), @settings.ranker)
-  prove source.members.rows() == count  // The group has shrunk by just this item.
-  source.rank = @settings.ranker.rank_of(source.members)
-  if edit @filter is some(filter) {
-    filter.remove(key, group, item, @settings.ranker)
-    proof index_has_matches(filter, group, @items, @settings.ranker)
-    prove filter.outline.rows() + filter.match_count + count < 1 << 40  // Far from overflowing.
-    filter.reposition(group, source, shown_before, @settings)
-    prove if count > 0 {
-      filter.outlines(group, source, @settings)
-    } else {
-      filter.outlines(group, none, @settings)
-    }
-  }
+  member = try @items.swap_remove(key)
+  proof group_is_followed(old self, member.group)
+  edit target = @groups.get(member.group) else panic("an item's group exists")
 
-  after = source.outline_entry(group, @settings)
-  prove if after is none {
-    every _, member in @items { member.group != group }
-  }
+  before = target.outline_entries(member.group, @filter, @settings)
+  target.remove_member(key, member, edit @filter, @settings.ranker)
+  target.refresh_ranks(member.group, edit @filter, @settings.ranker)
+  target.reposition(member.group, before, edit @outline, edit @filter, @settings)
 
-  if after is none { _ = @groups.swap_remove(group) }
-  reposition(edit @outline, before, after)
-  proof edit_is_followed(old self, @filter, @items, @groups, group)
-  item
+  if target.members.rows() == 0 { _ = @groups.swap_remove(member.group) }
+  proof edit_is_followed(old self, @filter, @items, @groups, member.group)
+  take member.item
 }
 
 // Shows or hides a group's members, or returns false if there's no such group.
@@ -549,66 +526,11 @@ pub fn Groups.set_expanded(edit self, group: G, is_expanded: Bool) -> Bool {
   proof filter_is_small(self)
   proof group_is_followed(self, group)
   edit target = @groups.get(group) else return false
-  before = target.outline_entry(group, @settings)
-  shown_before = @filter?.outline_entry(group, target, @settings)
+
+  before = target.outline_entries(group, @filter, @settings)
   target.is_expanded = is_expanded
-  reposition(edit @outline, before, target.outline_entry(group, @settings))
-  if edit @filter is some(filter) { filter.reposition(group, target, shown_before, @settings) }
+  target.reposition(group, before, edit @outline, edit @filter, @settings)
 
   proof edit_is_followed(old self, @filter, @items, @groups, group)
   true
-}
-
-// Returns the entry that the outline should have for this group, which is none if it's empty.
-fn Group.outline_entry<K: Key + Ordered + Copy + Owned, R: Ranking, G: Ordered + Copy + Owned>(
-  self,
-  key: G,
-  settings: Settings<R>,
-) -> Entry<R.GroupRank, G, ()>? {
-  proved require fits(1 + @members.rows())
-
-  group_entry(key, @rank, @members, @is_expanded, settings)
-}
-
-// Returns an outline's entry for a group with these members, or none if there aren't any.
-fn group_entry<K: Ordered + Copy + Owned, R: Ranking, G: Ordered + Copy + Owned>(
-  key: G,
-  rank: Rank<R.GroupRank>,
-  members: Members<K, R>,
-  is_expanded: Bool,
-  settings: Settings<R>,
-) -> Entry<R.GroupRank, G, ()>? {
-  proved require fits(1 + members.rows())
-
-  if members.summary() is none { return none }
-  place = Place.new(rank, key)
-  header_rows = settings.header_rows(members.rows(), is_expanded)
-  Entry { place, rows: header_rows + (if is_expanded { members.rows() } else { 0 }), summary: () }
-}
-
-fn reposition<T: Ordered + Owned, G: Ordered + Copy + Owned>(
-  edit outline: Tree<T, G, NoSummary>,
-  before: Entry<T, G, ()>?,
-  take after: Entry<T, G, ()>?,
-) {
-  proved require outline.is_valid(NoSummary {})
-  proved require if before is some(entry) { outline.get(entry.place.key) == entry }
-  proved require fits(outline.rows() + (after?.rows else 0))
-
-  claim outline.rows() == (old outline).rows() - (before?.rows else 0) + ((old after)?.rows else 0)
-  claim every key: G {
-    if (old outline).get(key) == before and ((old after)?.place.key else key) == key {
-      outline.is_valid(NoSummary {})
-        and outline.get(key) == old after
-        and outline.keeps_entries_of(old outline, except: key)
-    }
-  }
-
-  if before == after { return }
-  if before is some(entry) {
-    proof place_is_found(outline, entry.place)
-    outline.remove(entry.place, NoSummary {})
-  }
-
-  if take after is some(entry) { outline.insert(entry, NoSummary {}) }
 }

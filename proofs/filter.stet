@@ -55,6 +55,13 @@ spec fn Filter.indexes(
   }
 }
 
+// The group's placing rank is current, if it's shown.
+spec fn Filter.ranks(self, key: G, group: Group<K, R>, ranker: Ranker<R>) -> Bool {
+  if @kept_members(key, group) is some(members) {
+    identical(@matches[key].rank, ranker.rank_of(members))
+  }
+}
+
 // The outline has a current entry for the group if it's shown, and otherwise none.
 spec fn Filter.outlines(self, key: G, group: Group<K, R>?, settings: Settings<R>) -> Bool {
   opaque
@@ -253,81 +260,6 @@ proof fn edit_is_followed<K: Key + Ordered + Copy + Owned, G: Key + Ordered + Co
       group_is_followed(before, key)
     }
   }
-}
-
-// These two are opaque, which keeps their details out of the long proof of `Groups.put`.
-spec fn Filter.is_ready(
-  self,
-  group: G,
-  items: Map<K, Member<G, R.Item>>,
-  ranker: Ranker<R>,
-) -> Bool {
-  opaque
-
-  @is_sound(ranker) and @indexes(group, items, ranker) and @match_count + @outline.rows() < 1 << 40
-}
-
-spec fn Filter.is_put_of(
-  self,
-  before: Filter<K, G, R>,
-  key: K,
-  item: R.Item,
-  group_key: G,
-  group: Group<K, R>,
-  settings: Settings<R>,
-) -> Bool {
-  opaque
-
-  @is_sound(settings.ranker)
-    and @keeps_groups_of(before, except: group_key)
-    and @keeps_index_of(before, group_key, except: key)
-    and identical(@entry(group_key, key), @entry_for(key, item, settings.ranker))
-    and @outlines(group_key, group, settings)
-}
-
-proof fn filter_is_ready<K: Key + Ordered + Copy + Owned, G: Key + Ordered + Copy + Owned, R: Ranking>(
-  all: Groups<K, G, R>,
-  group: G,
-) {
-  claim if all.filter is some(filter) {
-    filter.is_ready(group, all.items, all.settings.ranker)
-      and filter.outlines(group, all.groups.get(group), all.settings)
-      and (filter.matches.get(group)?.members.rows() else 0) <= all.items.size
-  }
-
-  counts_are_small(all)
-  filter_is_small(all)
-  group_is_followed(all, group)
-}
-
-proof fn put_is_followed<K: Key + Ordered + Copy + Owned, G: Key + Ordered + Copy + Owned, R: Ranking>(
-  before: Groups<K, G, R>,
-  after: Filter<K, G, R>?,
-  items: Map<K, Member<G, R.Item>>,
-  groups: Map<G, Group<K, R>>,
-  key: K,
-) {
-  spec group = items[key].group
-
-  require items.has(key), groups.has(group), (before.group_of(key) else group) == group
-  require every other: K {
-    other == key or identical(items.get(other), before.items.get(other))
-  }
-
-  require every other: G {
-    other == group or identical(groups.get(other), before.groups.get(other))
-  }
-
-  require if after is some(filter) {
-    before.filter is some(earlier)
-      and filter.is_put_of(earlier, key, items[key].item, group, groups[group], before.settings)
-  }
-
-  claim if after is some(filter) { filter.follows(items, groups, before.settings) }
-
-  group_is_followed(before, group)
-  prove if after is some(filter) { filter.indexes(group, items, before.settings.ranker) }
-  edit_is_followed(before, after, items, groups, group)
 }
 
 // A group is in the index exactly when it has a matching member.
