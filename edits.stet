@@ -48,7 +48,6 @@ inline fn Group.remove_member<K, R, G: Key + Ordered + Copy + Owned>(
   edit filter: Filter<K, G, R>?,
   ranker: Ranker<R>,
 ) {
-  proof key_is_found(@members, key)
   @members.remove(ranker.member_place(key, member.item), ranker)
   if edit filter is some(active) { active.remove(key, member.group, member.item, ranker) }
 }

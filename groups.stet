@@ -438,6 +438,7 @@ pub fn Groups.put(edit self, key: K, group: G, take item: R.Item) {
   spec count = target.members.rows() + Int(not @items.has(key))
   before = target.outline_entries(group, @filter, @settings)
   if @items.get(key) is some(replaced) {
+    proof key_is_found(target.members, key)
     target.remove_member(key, replaced, edit @filter, @settings.ranker)
   }
 
@@ -449,7 +450,7 @@ pub fn Groups.put(edit self, key: K, group: G, take item: R.Item) {
   // No other group's rows have changed.
   prove @outline.rows() == other_rows + target.shown_rows(@settings)
   @items[key] = member
-  proof edit_is_followed(start, @filter, @items, @groups, group)
+  proof item_edit_is_followed(start, @filter, @items, @groups, group, key)
 }
 
 // Edits an item, or returns false if there's no such item. `change` is given a copy, so if it fails
@@ -505,14 +506,17 @@ pub fn Groups.remove(edit self, key: K) -> R.Item? {
   member = try @items.swap_remove(key)
   proof group_is_followed(old self, member.group)
   edit target = @groups.get(member.group) else panic("an item's group exists")
+  spec count = target.members.rows() - 1
+  proof key_is_found(target.members, key)
 
   before = target.outline_entries(member.group, @filter, @settings)
   target.remove_member(key, member, edit @filter, @settings.ranker)
+  prove target.members.rows() == count  // The group has shrunk by just this item.
   target.refresh_ranks(member.group, edit @filter, @settings.ranker)
   target.reposition(member.group, before, edit @outline, edit @filter, @settings)
 
   if target.members.rows() == 0 { _ = @groups.swap_remove(member.group) }
-  proof edit_is_followed(old self, @filter, @items, @groups, member.group)
+  proof item_edit_is_followed(old self, @filter, @items, @groups, member.group, key)
   take member.item
 }
 

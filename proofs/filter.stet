@@ -262,6 +262,66 @@ proof fn edit_is_followed<K: Key + Ordered + Copy + Owned, G: Key + Ordered + Co
   }
 }
 
+// The same goes for a filter that has followed the putting or the removal of one item in a group.
+proof fn item_edit_is_followed<K: Key + Ordered + Copy + Owned, G: Key + Ordered + Copy + Owned, R: Ranking>(
+  before: Groups<K, G, R>,
+  after: Filter<K, G, R>?,
+  items: Map<K, Member<G, R.Item>>,
+  groups: Map<G, Group<K, R>>,
+  group: G,
+  key: K,
+) {
+  spec ranker = before.settings.ranker
+
+  require (items.get(key)?.group else group) == group, (before.group_of(key) else group) == group
+  require every other: K {
+    other == key or identical(items.get(other), before.items.get(other))
+  }
+
+  require every other: G {
+    other == group or identical(groups.get(other), before.groups.get(other))
+  }
+
+  require if groups.get(group) is some(found) {
+    found.members.rows() > 0
+  } else {
+    every _, member in items { member.group != group }
+  }
+
+  // These are what the filter's share of each step claims.
+  require if after is some(filter) {
+    before.filter is some(earlier)
+      and filter.is_sound(ranker)
+      and filter.keeps_groups_of(earlier, except: group)
+      and filter.keeps_index_of(earlier, group, except: key)
+      and if items.get(key) is some(member) {
+        identical(filter.entry(group, key), filter.entry_for(key, member.item, ranker))
+      } else {
+        filter.entry(group, key) is none
+      }
+  }
+
+  require if after is some(filter) {
+    if groups.get(group) is some(found) {
+      (filter.kept_members(group, found)?.rows() else 1) == 0
+        or filter.outlines(group, found, before.settings)
+    } else {
+      filter.matches.has(group) or filter.outlines(group, none, before.settings)
+    }
+  }
+
+  claim if after is some(filter) { filter.follows(items, groups, before.settings) }
+
+  group_is_followed(before, group)
+  if after is some(filter) {
+    prove filter.indexes(group, items, ranker)
+    index_has_matches(filter, group, items, ranker)
+    prove filter.outlines(group, groups.get(group), before.settings)
+  }
+
+  edit_is_followed(before, after, items, groups, group)
+}
+
 // A group is in the index exactly when it has a matching member.
 proof fn index_has_matches<K: Key + Ordered + Copy + Owned, G: Key + Ordered + Copy + Owned, R: Ranking>(
   filter: Filter<K, G, R>,
