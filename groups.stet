@@ -408,11 +408,14 @@ fn Groups.item_row(self, key: K) -> Size? {
   proof item_is_found(self, key)
   if @filter is some(filter) and filter.leaves_out(member.item) { return none }
   Layout { header_rows, members } = try @layout(member.group, group)
-  first = @first_row(member.group) else panic("a group that's shown has a row")
   proof members_have_one_row(self, member.group)
   proof counts_are_small(self)
   proof filter_is_small(self)
-  first + header_rows + members.rows_before(@settings.ranker.member_place(key, member.item))
+
+  // Finding the offset first is a little quicker, since it's then all that has to be kept.
+  offset = header_rows + members.rows_before(@settings.ranker.member_place(key, member.item))
+  first = @first_row(member.group) else panic("a group that's shown has a row")
+  first + offset
 }
 
 // Adds an item to a group, in place of any item in any group that has the same key.
