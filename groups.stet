@@ -4,11 +4,12 @@
 pub module
 
 import ./order { Place }
+import ./proofs/lists
 import ./tree {
   Combiner, Entry, Tree, entry_is_found, fits, key_is_found, keys_are_listed, place_is_found,
 }
 
-part edits, filter, proofs/filter, proofs/groups
+part edits, filter, proofs/counts, proofs/filter, proofs/groups, proofs/rows
 
 // What a group or an item is sorted by: `:ascending(value)`, `:descending(value)` or `:last`.
 pub type Rank<T> = order.Rank<T>

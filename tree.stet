@@ -4,6 +4,7 @@
 // The methods are `internal`, since a `proved require` on a `pub` one would have to be proved again
 // by every program that adds this package, for its own types.
 import ./order { Place }
+import ./proofs/lists
 
 part proofs/tree
 

@@ -129,49 +129,6 @@ spec fn are_grouped<K: Key + Ordered + Copy + Owned, G: Key + Ordered + Copy + O
     and groups.values().sum(group => group.members.rows()) == items.size
 }
 
-// Each part has a different key, and is no larger than the whole that has that key.
-proof fn sum_is_within<K: Exact + Equal>(parts: [(K, Int)], wholes: [(K, Int)]) {
-  require every j in 0..parts.size {
-    every i in 0..j { parts[i].0 != parts[j].0 }
-  }
-
-  require every whole in wholes { whole.1 >= 0 }
-  require every part in parts {
-    any whole in wholes { whole.0 == part.0 and part.1 <= whole.1 }
-  }
-
-  claim parts.sum(part => part.1) <= wholes.sum(whole => whole.1)
-
-  if parts.last() is some(last)
-      and wholes.find_where(whole => whole.0 == last.0 and last.1 <= whole.1) is some(at) {
-    sum_is_within(parts[..parts.size - 1], wholes.without(at))
-  }
-}
-
-proof fn rows_are_within<T: Ordered + Owned, K: Ordered + Copy + Owned, C: Combiner>(
-  some_of: Tree<T, K, C>,
-  all: Tree<T, K, C>,
-) {
-  require some_of.is_sorted(), some_of.has_right_rows(), all.is_sorted(), all.has_right_rows()
-  require every key: K {
-    if some_of.get(key) is some(entry) { all.get(key) is some(whole) and entry.rows <= whole.rows }
-  }
-
-  claim some_of.rows() <= all.rows()
-
-  keys_are_listed(some_of)
-  prove every entry in some_of.entries() {
-    any whole in all.entries() {
-      whole.place.key == entry.place.key and entry.rows <= whole.rows
-    }
-  }
-
-  sum_is_within(
-    some_of.entries().map(entry => (entry.place.key, Int(entry.rows))),
-    all.entries().map(entry => (entry.place.key, Int(entry.rows))),
-  )
-}
-
 // What `follows` says of one group. A filter can't count more than the collection holds.
 proof fn group_is_followed<K: Key + Ordered + Copy + Owned, G: Key + Ordered + Copy + Owned, R: Ranking>(
   all: Groups<K, G, R>,
@@ -189,7 +146,7 @@ proof fn group_is_followed<K: Key + Ordered + Copy + Owned, G: Key + Ordered + C
   if all.filter is some(filter) {
     prove filter.follows_group(key, all.groups.get(key), all.items, all.settings)
     if filter.matches.get(key) is some(matching) and all.groups.get(key) is some(group) {
-      rows_are_within(matching.members, group.members)
+      tree.rows_are_within(matching.members, group.members)
     }
   }
 }
@@ -212,14 +169,14 @@ proof fn filter_is_small<K: Key + Ordered + Copy + Owned, G: Key + Ordered + Cop
       group_is_followed(all, key)
     }
 
-    rows_are_within(filter.outline, all.outline)
+    tree.rows_are_within(filter.outline, all.outline)
     prove every key, matching in filter.matches {
       all.groups.get(key) is some(group) and matching.members.rows() <= group.members.rows()
     } by {
       group_is_followed(all, key)
     }
 
-    sum_is_within(
+    lists.sum_is_within(
       filter.matches.entry_list().map(entry => (entry.key, Int(entry.value.members.rows()))),
       all.groups.entry_list().map(entry => (entry.key, Int(entry.value.members.rows()))),
     )
@@ -362,182 +319,5 @@ proof fn matches_are_indexed<K: Key + Ordered + Copy + Owned, G: Key + Ordered +
 
   keys_are_listed(matching)
   prove every entry in matching.entries() { entry.rows == 1 }
-  rows_are_within(matching, group.members)
-}
-
-// What the row lookups need to know of one group, with any filter or none.
-proof fn shown_group_is_sound<K: Key + Ordered + Copy + Owned, G: Key + Ordered + Copy + Owned, R: Ranking>(
-  all: Groups<K, G, R>,
-  key: G,
-) {
-  claim all.shown_outline().is_valid(NoSummary {})
-  claim (all.shown(key) is not none) == all.has_match(key)
-  claim if all.shown(key) is some(members) {
-    members.is_valid(all.settings.ranker)
-      and members.rows() <= all.items.size
-      and all.shown_outline().get(key) is some(entry)
-      and spans_group(entry, key, members, all.groups[key].is_expanded, all.settings)
-      and identical(all.placing_rank(key), some(all.settings.ranker.rank_of(members)))
-  } else {
-    all.shown_outline().get(key) is none and all.placing_rank(key) is none
-  }
-
-  claim if all.shown(key) is some(members) {
-    every item: K {
-      if all.group_of(item) == key and all.is_kept(item) {
-        identical(
-          members.get(item),
-          some(all.settings.ranker.member_entry(item, all.items[item].item)),
-        )
-      } else {
-        members.get(item) is none
-      }
-    }
-  }
-
-  counts_are_small(all)
-  group_has_member(all, key)
-  group_is_followed(all, key)
-  if all.filter is some(filter) {
-    index_has_matches(filter, key, all.items, all.settings.ranker)
-  }
-}
-
-proof fn item_is_found<K: Key + Ordered + Copy + Owned, G: Key + Ordered + Copy + Owned, R: Ranking>(
-  all: Groups<K, G, R>,
-  key: K,
-) {
-  claim if all.group_of(key) is some(group) and all.shown(group) is some(members) {
-    if all.is_kept(key) {
-      members.index_of(key)
-        == members.position(all.settings.ranker.member_place(key, all.items[key].item))
-    } else {
-      members.index_of(key) is none
-    }
-  }
-
-  if all.group_of(key) is some(group) and all.shown(group) is some(members) {
-    shown_group_is_sound(all, group)
-    key_is_found(members, key)
-  }
-}
-
-proof fn same_keys_have_same_count<K: Exact + Equal>(first: [K], second: [K]) {
-  require first.all_distinct(key => key), second.all_distinct(key => key)
-  require every key in first { second.has(key) }, every key in second { first.has(key) }
-  claim first.size == second.size
-
-  pigeonhole(first, key => key, second)
-  pigeonhole(second, key => key, first)
-}
-
-// A tree with a row for each of some keys of a Map has as many rows as there are such keys.
-proof fn rows_count_keys<T: Ordered + Owned, K: Key + Ordered + Copy + Owned, C: Combiner, V: Copy + Owned>(
-  members: Tree<T, K, C>,
-  map: Map<K, V>,
-  is_listed: fn(V) -> Bool,
-) {
-  spec listed = map.entry_list().filter(entry => is_listed(entry.value)).map(entry => entry.key)
-  spec keys = members.entries().map(entry => entry.place.key)
-
-  require members.is_sorted(), members.has_right_rows()
-  require every key: K {
-    members.get(key)?.rows
-      == if map.get(key) is some(value) and is_listed(value) { some(1) } else { none }
-  }
-
-  claim members.rows() == map.entry_list().count(entry => is_listed(entry.value))
-
-  keys_are_listed(members)
-  prove every entry in members.entries() { entry.rows == 1 }
-  prove members.rows() == keys.size
-  prove every key: K {
-    listed.has(key) == (map.get(key) is some(value) and is_listed(value))
-  }
-
-  prove keys.all_distinct(key => key)
-  prove listed.all_distinct(key => key)
-  same_keys_have_same_count(keys, listed)
-}
-
-proof fn group_matches_are_counted<K: Key + Ordered + Copy + Owned, G: Key + Ordered + Copy + Owned, R: Ranking>(
-  all: Groups<K, G, R>,
-  group: G,
-) {
-  spec indexed = (if all.filter is some(filter) {
-    filter.matches.get(group)?.members
-  } else {
-    all.groups.get(group)?.members
-  })
-
-  spec count = all.items.entry_list()
-    .count(entry => entry.value.group == group and all.matches(entry.value.item))
-
-  claim (indexed?.rows() else 0) == all.matching_groups().count(other => other == group)
-
-  prove count == all.matching_groups().count(other => other == group)
-  group_is_followed(all, group)
-  if indexed is some(members) {
-    rows_count_keys(
-      members,
-      all.items,
-      member => member.group == group and all.matches(member.item),
-    )
-  } else {
-    prove every entry in all.items.entry_list() {
-      not (entry.value.group == group and all.matches(entry.value.item))
-    }
-  }
-}
-
-proof fn counts_add_up<G: Exact + Equal>(owners: [G], keys: [G]) {
-  require keys.all_distinct(key => key)
-  claim keys.sum(key => owners.count(owner => owner == key))
-    == owners.count(owner => keys.has(owner))
-
-  if keys.last() is some(last) {
-    rest = keys[..keys.size - 1]
-    counts_add_up(owners, rest)
-  }
-}
-
-proof fn matches_are_counted<K: Key + Ordered + Copy + Owned, G: Key + Ordered + Copy + Owned, R: Ranking>(
-  all: Groups<K, G, R>,
-) {
-  spec owners = all.matching_groups()
-
-  claim if all.filter is some(filter) { filter.match_count == owners.size }
-
-  if all.filter is some(filter) {
-    filter_is_small(all)
-    prove every key, matching in filter.matches {
-      matching.members.rows() == owners.count(owner => owner == key)
-    } by {
-      group_matches_are_counted(all, key)
-    }
-
-    prove every owner in owners { filter.matches.has(owner) } by {
-      group_matches_are_counted(all, owner)
-    }
-
-    counts_add_up(owners, filter.matches.keys())
-    prove filter.match_count
-      == filter.matches.keys().sum(key => owners.count(owner => owner == key))
-  }
-}
-
-proof fn shown_groups_are_counted<K: Key + Ordered + Copy + Owned, G: Key + Ordered + Copy + Owned, R: Ranking>(
-  all: Groups<K, G, R>,
-) {
-  spec keys = if all.filter is some(filter) { filter.matches.keys() } else { all.groups.keys() }
-
-  claim keys.size == all.shown_groups().size
-
-  filter_is_small(all)
-  keys_are_listed(all.shown_outline())
-  prove every key: G { keys.has(key) == all.shown_groups().has(key) } by {
-    group_is_followed(all, key)
-  }
-
-  same_keys_have_same_count(keys, all.shown_groups())
+  tree.rows_are_within(matching, group.members)
 }

@@ -265,6 +265,60 @@ pub proof fn kept_entries_are_found<T: Ordered + Owned, K: Ordered + Copy + Owne
   keys_are_listed(kept)
 }
 
+// A tree has no more rows than one that has each of its keys, with at least as many rows.
+pub proof fn rows_are_within<T: Ordered + Owned, K: Ordered + Copy + Owned, C: Combiner>(
+  some_of: Tree<T, K, C>,
+  all: Tree<T, K, C>,
+) {
+  require some_of.is_sorted(), some_of.has_right_rows(), all.is_sorted(), all.has_right_rows()
+  require every key: K {
+    if some_of.get(key) is some(entry) { all.get(key) is some(whole) and entry.rows <= whole.rows }
+  }
+
+  claim some_of.rows() <= all.rows()
+
+  keys_are_listed(some_of)
+  prove every entry in some_of.entries() {
+    any whole in all.entries() {
+      whole.place.key == entry.place.key and entry.rows <= whole.rows
+    }
+  }
+
+  lists.sum_is_within(
+    some_of.entries().map(entry => (entry.place.key, Int(entry.rows))),
+    all.entries().map(entry => (entry.place.key, Int(entry.rows))),
+  )
+}
+
+// A tree with a row for each of some keys of a Map has as many rows as there are such keys.
+pub proof fn rows_count_keys<T: Ordered + Owned, K: Key + Ordered + Copy + Owned, C: Combiner, V: Copy + Owned>(
+  members: Tree<T, K, C>,
+  map: Map<K, V>,
+  is_listed: fn(V) -> Bool,
+) {
+  spec listed = map.entry_list().filter(entry => is_listed(entry.value)).map(entry => entry.key)
+  spec keys = members.entries().map(entry => entry.place.key)
+
+  require members.is_sorted(), members.has_right_rows()
+  require every key: K {
+    members.get(key)?.rows
+      == if map.get(key) is some(value) and is_listed(value) { some(1) } else { none }
+  }
+
+  claim members.rows() == map.entry_list().count(entry => is_listed(entry.value))
+
+  keys_are_listed(members)
+  prove every entry in members.entries() { entry.rows == 1 }
+  prove members.rows() == keys.size
+  prove every key: K {
+    listed.has(key) == (map.get(key) is some(value) and is_listed(value))
+  }
+
+  prove keys.all_distinct(key => key)
+  prove listed.all_distinct(key => key)
+  lists.same_keys_have_same_count(keys, listed)
+}
+
 pub spec fn is_associative<C: Combiner>(combiner: C) -> Bool {
   every a: C.Summary {
     every b: C.Summary {
