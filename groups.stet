@@ -71,9 +71,9 @@ pub type Groups<K: Key + Ordered + Copy + Owned, G: Key + Ordered + Copy + Owned
       and spans_group(entry, key, group.members, group.is_expanded, @settings)
   }
   claim every key: G { @groups.has(key) or @outline.get(key) is none }
-  // Each item and each visible row is counted once, so no count can overflow.
+  // Each item and each row of the outline is counted once, so no count can overflow.
   claim @groups.values().sum(group => group.members.rows()) == @items.size
-  claim @groups.values().sum(group => group.shown_rows(@settings)) == @outline.rows()
+  claim @groups.values().sum(group => group.unfiltered_rows(@settings)) == @outline.rows()
   // A filter has just the items that match, and the groups that they're in.
   claim if @filter is some(filter) { filter.follows(@items, @groups, @settings) }
   // Its settings never change.
@@ -151,7 +151,7 @@ pub fn Groups.new(
 ) -> Groups<K, G, R> {
   claim result.item_count() == 0 and not result.has_filter()
   claim identical(result.settings.ranker.ranking, old ranking)
-  claim result.settings.starts_expanded == starts_expanded
+    and result.settings.starts_expanded == starts_expanded
   claim result.drops_lone_headers() == drops_lone_headers
 
   // A proof knows what a filter's test does from the functions that the program stores. With this
@@ -431,7 +431,7 @@ pub fn Groups.put(edit self, key: K, group: G, take item: R.Item) {
   proof filter_is_small(self)
   proof group_is_followed(self, group)
   spec start = self
-  spec other_rows = @outline.rows() - (@groups.get(group)?.shown_rows(@settings) else 0)
+  spec other_rows = @outline.rows() - (@groups.get(group)?.unfiltered_rows(@settings) else 0)
   member = Member { group, item }
   edit target = @groups.get_or_insert(group, Group {
     members: Tree.new(),
@@ -452,7 +452,7 @@ pub fn Groups.put(edit self, key: K, group: G, take item: R.Item) {
   target.reposition(group, before, edit @outline, edit @filter, @settings)
 
   // No other group's rows have changed.
-  prove @outline.rows() == other_rows + target.shown_rows(@settings)
+  prove @outline.rows() == other_rows + target.unfiltered_rows(@settings)
   @items[key] = member
   proof item_edit_is_followed(start, @filter, @items, @groups, group, key)
 }

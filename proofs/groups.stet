@@ -39,7 +39,8 @@ spec fn rows_for(member_count: Int, is_expanded: Bool, drops_lone_headers: Bool)
   if not is_expanded or (drops_lone_headers and member_count == 1) { 1 } else { 1 + member_count }
 }
 
-spec fn Group.shown_rows(self, settings: Settings<R>) -> Int {
+// The rows that the group has when there's no filter.
+spec fn Group.unfiltered_rows(self, settings: Settings<R>) -> Int {
   rows_for(@members.rows(), @is_expanded, settings.drops_lone_headers)
 }
 
@@ -196,7 +197,8 @@ proof fn group_has_member<K: Key + Ordered + Copy + Owned, G: Key + Ordered + Co
   if all.groups.get(group) is some(found) { entry_is_found(found.members, 0) }
 }
 
-// A Map holds under 2^32 entries, so these are far from overflowing.
+// A Map holds under 2^32 entries, so a sum of a few of these counts is far below the 2^56 that
+// `fits` allows.
 proof fn counts_are_small<K: Key + Ordered + Copy + Owned, G: Key + Ordered + Copy + Owned, R: Ranking>(
   all: Groups<K, G, R>,
 ) {

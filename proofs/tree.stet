@@ -39,8 +39,9 @@ pub spec fn Tree.is_sound(self, combiner: C) -> Bool {
     and identical(node.summary, summary_of(node.left, node.entry.summary, node.right, combiner))
 }
 
-// A count of rows is small enough to store.
-pub spec fn fits(rows: Int) -> Bool { rows <= 1 << 56 }
+// A count of rows is small enough to store in a Size. A collection's counts always are, as
+// `counts_are_small` in proofs/groups.stet shows.
+pub spec fn fits(rows: Int) -> Bool { rows <= Size.largest() }
 
 // A search for a place ends at an entry that has it.
 pub spec fn Tree.has_place(self, place: Place<T, K>) -> Bool {
