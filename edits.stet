@@ -8,8 +8,11 @@
 //    member only ranks its group once, since ranking may be slow.
 // 4. `reposition` brings the outlines up to date.
 //
-// No step reads the collection's items, so an edit can store or remove its item at either end. The
-// steps aren't methods of Groups, since its claims don't hold between them.
+// No step reads the collection's items, so an edit can store or remove its item at either end.
+//
+// The prover needs the steps to have this shape. They aren't methods of Groups, since its claims
+// don't hold between them. And they're `inline`, so that each edit proves what they require from
+// what it knows.
 part of groups
 
 // A group's entries in the collection's outline and in the filter's.

@@ -94,6 +94,7 @@ fn Filter.add_group(
   @matches[key] = Matches { members: Tree.of_sorted(entries, settings.ranker) }
   proof matches_are_indexed(self, key, group, items, settings.ranker)
   @match_count += entries.size
+  prove @has_sound_index(settings.ranker)  // The steps below keep this as it is.
   @refresh_rank(key, group, settings.ranker)
   @update_outline(key, group, none, settings)
 }

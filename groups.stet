@@ -440,18 +440,19 @@ pub fn Groups.put(edit self, key: K, group: G, take item: R.Item) {
   })
 
   spec count = target.members.rows() + Int(not @items.has(key))
+  proof key_is_found(target.members, key)
+
   before = target.outline_entries(group, @filter, @settings)
   if @items.get(key) is some(replaced) {
-    proof key_is_found(target.members, key)
     target.remove_member(key, replaced, edit @filter, @settings.ranker)
   }
 
   target.add_member(key, member, edit @filter, @settings.ranker)
-  prove target.members.rows() == count  // The group has only grown if the item is new.
   target.refresh_ranks(group, edit @filter, @settings.ranker)
   target.reposition(group, before, edit @outline, edit @filter, @settings)
 
-  // No other group's rows have changed.
+  // The group has only grown if the item is new, and no other group's rows have changed.
+  prove target.members.rows() == count
   prove @outline.rows() == other_rows + target.unfiltered_rows(@settings)
   @items[key] = member
   proof item_edit_is_followed(start, @filter, @items, @groups, group, key)
@@ -515,10 +516,10 @@ pub fn Groups.remove(edit self, key: K) -> R.Item? {
 
   before = target.outline_entries(member.group, @filter, @settings)
   target.remove_member(key, member, edit @filter, @settings.ranker)
-  prove target.members.rows() == count  // The group has shrunk by just this item.
   target.refresh_ranks(member.group, edit @filter, @settings.ranker)
   target.reposition(member.group, before, edit @outline, edit @filter, @settings)
 
+  prove target.members.rows() == count  // The group has shrunk by just this item.
   if target.members.rows() == 0 { _ = @groups.swap_remove(member.group) }
   proof item_edit_is_followed(old self, @filter, @items, @groups, member.group, key)
   take member.item

@@ -12,7 +12,7 @@ fn filter_leaves_no_trace<K: Key + Ordered + Copy + Owned, G: Key + Ordered + Co
   var filtered = copy all, plain = copy all
   plain.clear_filter()
 
-  // The edits that go through `put` are made directly, so that the proof can follow them.
+  // The edits are made directly, so that the proof can follow them.
   match call {
     :put(key, group, item) => {
       proof put_ignores_filter(filtered, plain, key, group, item)
@@ -28,6 +28,11 @@ fn filter_leaves_no_trace<K: Key + Ordered + Copy + Owned, G: Key + Ordered + Co
       proof put_ignores_filter(filtered, plain, key, group, all.get(key))
       _ = filtered.move(key, group)
       _ = plain.move(key, group)
+    }
+    :remove(key) => {
+      proof remove_ignores_filter(filtered, plain, key)
+      _ = filtered.remove(key)
+      _ = plain.remove(key)
     }
     :set_expanded(group, is_expanded) => {
       _ = filtered.set_expanded(group, is_expanded)
