@@ -154,8 +154,7 @@ pub fn Groups.new(
     and result.settings.starts_expanded == starts_expanded
   claim result.drops_lone_headers() == drops_lone_headers
 
-  // A proof knows what a filter's test does from the functions that the program stores. With this
-  // one, a program that never filters can still prove its own claims about rows.
+  // This does nothing at run time, but callers' proofs need it, as `matches_everything` explains.
   _ = matches_everything<R.Item>(_)
 
   Groups {
@@ -167,6 +166,11 @@ pub fn Groups.new(
   }
 }
 
+// A proof about a filter's test goes through the functions of that type that the program stores.
+// `new` stores this one, so in a program that stores no other, the prover knows that every item
+// matches. Without it, the package's own proofs and tests would still pass, but a program that
+// never filters could no longer prove its own claims about rows. Only slow/own_claims.sh would
+// notice.
 fn matches_everything<T>(_item: T) -> Bool { true }
 
 pub fn Groups.drops_lone_headers(self) -> Bool { @settings.drops_lone_headers }

@@ -63,6 +63,11 @@ fn make_call<K: Key + Ordered + Copy + Owned, G: Key + Ordered + Copy + Owned, R
 }
 
 // Nothing is assumed about the set, so this stands for any filter's test.
+//
+// Stet only promises that a proof about a stored function covers those that the program stores. So
+// each sample collection has a `store_any_…_test` function that stores this one, though nothing
+// calls it. If one were deleted, every proof would still pass, but that promise would no longer
+// cover every filter.
 fn is_one_of<T: Key + Copy + Owned>(item: T, chosen: Set<T>) -> Bool { chosen.has(item) }
 
 // Makes an edit that replaces the item, and then fails if there's a refusal. It adds each item that

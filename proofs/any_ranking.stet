@@ -21,8 +21,9 @@ pub Tables is Ranking {
 
 pub type AnyGroups = Groups<Int, Int, Tables>
 
-// A proof about a stored function covers those that the program stores.
-pub fn item_test(chosen: Set<Int>) -> fn(Int) -> Bool { is_one_of(_, chosen) }
+// Nothing calls this. It makes the proofs cover every filter, as `is_one_of` in proved.stet
+// explains.
+pub fn store_any_item_test(chosen: Set<Int>) -> fn(Int) -> Bool { is_one_of(_, chosen) }
 
 // Every call returns, whatever the Ranking's answers are.
 pub fn call_any(edit all: AnyGroups, call: Call<Int, Int, Tables>) fails Refused {

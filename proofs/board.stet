@@ -28,8 +28,9 @@ fn urgency(due: Int?) -> Rank<Int> {
 
 pub type Board = Groups<Text, Text, MostUrgentFirst>
 
-// A proof about a stored function covers those that the program stores.
-pub fn task_test(chosen: Set<Task>) -> fn(Task) -> Bool { is_one_of(_, chosen) }
+// Nothing calls this. It makes the proofs cover every filter, as `is_one_of` in proved.stet
+// explains.
+pub fn store_any_task_test(chosen: Set<Task>) -> fn(Task) -> Bool { is_one_of(_, chosen) }
 
 // Every call returns, whatever is on the board.
 pub fn call_board(edit board: Board, call: Call<Text, Text, MostUrgentFirst>) fails Refused {

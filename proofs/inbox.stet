@@ -24,8 +24,9 @@ pub NewestFirst is Ranking {
 
 pub type Inbox = Groups<Int, Int, NewestFirst>
 
-// A proof about a stored function covers those that the program stores.
-pub fn message_test(chosen: Set<Message>) -> fn(Message) -> Bool { is_one_of(_, chosen) }
+// Nothing calls this. It makes the proofs cover every filter, as `is_one_of` in proved.stet
+// explains.
+pub fn store_any_message_test(chosen: Set<Message>) -> fn(Message) -> Bool { is_one_of(_, chosen) }
 
 // Every call returns, whatever is in the inbox.
 pub fn call_inbox(edit inbox: Inbox, call: Call<Int, Int, NewestFirst>) fails Refused {

@@ -2,6 +2,7 @@
 # A program that never filters can prove its own claims about rows, without saying that there's no
 # filter. Only a claim that needs a header has to say that none is dropped, as README.md tells it to.
 # It has to prove the package's claims for its own types too, which takes a minute or so.
+# This is the only check that would notice if `matches_everything` were removed from groups.stet.
 set -eu
 . test/support/scratch_program.sh
 
