@@ -61,7 +61,7 @@ spec fn without_nan(rank: Rank<Score>) -> Rank<Score> {
   }
 }
 
-// The order that README.md describes, written without the package's own comparison.
+// The order that README.md and NOTES.md describe, written without the package's own comparison.
 spec fn is_above(upper: Rank<Score>, lower: Rank<Score>, has_lower_key: Bool) -> Bool {
   match (without_nan(upper), without_nan(lower)) {
     (:ascending(a), :ascending(b)) => a < b or (a == b and has_lower_key)
