@@ -273,7 +273,6 @@ proof fn item_edit_is_followed<K: Key + Ordered + Copy + Owned, G: Key + Ordered
   if after is some(filter) {
     prove filter.indexes(group, items, ranker)
     index_has_matches(filter, group, items, ranker)
-    prove filter.outlines(group, groups.get(group), before.settings)
   }
 
   edit_is_followed(before, after, items, groups, group)
