@@ -8,7 +8,8 @@
 //    member only ranks its group once, since ranking may be slow.
 // 4. `reposition` brings the outlines up to date.
 //
-// No step reads the collection's items, so an edit can store or remove its item at either end.
+// No step reads the collection's items. So `remove` can take its item out first, and `put` can
+// store its item last, once it has finished with the one that it replaces.
 //
 // The prover needs the steps to have this shape. They aren't methods of Groups, since its claims
 // don't hold between them. And they're `inline`, so that each edit proves what they require from
